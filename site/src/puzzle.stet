@@ -1,0 +1,63 @@
+// A pattern to match, and how a sheet is judged against it.
+import ./draft { Draft }
+import ./grid { Square }
+import ./sheet { Move, Sheet }
+
+// The pattern is whatever the solution leaves on the page, so no puzzle is impossible.
+pub type Puzzle { pub readonly solution: Draft, pub readonly pattern: Sheet }
+  claim identical(@pattern, @solution.sheet())
+
+// Any moves at the end that add no ink are dropped, since the page is finished before them.
+pub fn Puzzle.new(draft: Draft) -> Puzzle {
+  inked = draft.sheet().inked_squares()
+  needed = draft.stages().count(stage => stage.inked_squares() != inked)
+  solution = draft.rewound(needed)
+  Puzzle { solution, pattern: solution.sheet() }
+}
+
+pub fn Puzzle.par(self) -> Size { @solution.moves.size }
+
+pub fn Puzzle.wants(self, square: Square) -> Bool { @pattern.has_ink(square) }
+
+// The squares that have ink, and are outside the pattern.
+pub fn Puzzle.blots(self, paper: Sheet) -> List<Square> {
+  claim every square: Square {
+    result.has(square) == (paper.has_ink(square) and not @wants(square))
+  }
+
+  paper.inked_squares().filter(square => not @wants(square))
+}
+
+// The squares of the pattern that are still blank.
+pub fn Puzzle.gaps(self, paper: Sheet) -> List<Square> {
+  claim every square: Square {
+    result.has(square) == (@wants(square) and not paper.has_ink(square))
+  }
+
+  @pattern.inked_squares().filter(square => not paper.has_ink(square))
+}
+
+pub type Verdict = unfinished | blotted | finished
+
+pub fn Puzzle.verdict(self, paper: Sheet) -> Verdict {
+  claim (result == :blotted) == any square: Square { paper.has_ink(square) and not @wants(square) }
+  claim (result == :finished) == every square: Square { paper.has_ink(square) == @wants(square) }
+
+  if not @blots(paper).is_empty() { return :blotted }
+  if @gaps(paper).is_empty() { :finished } else { :unfinished }
+}
+
+// How many of the draft's moves came before its first blot, or all of them if it has none.
+pub fn Puzzle.clean_moves(self, draft: Draft) -> Int {
+  draft.stages().count(stage => @verdict(stage) != :blotted) - 1
+}
+
+// The warning is never a false alarm: no move can save a blotted page.
+pub proof fn a_blot_stays(puzzle: Puzzle, paper: Sheet, move: Move) {
+  claim if puzzle.verdict(paper) == :blotted { puzzle.verdict(paper.after(move)) == :blotted }
+}
+
+pub proof fn par_is_possible(puzzle: Puzzle) {
+  claim puzzle.solution.moves.size == puzzle.par()
+  claim puzzle.verdict(puzzle.solution.sheet()) == :finished
+}
