@@ -1,0 +1,56 @@
+// A draft as a line of text, such as "4-3-b1-a2-x2-y2". That's the page's size, the wetness of
+// fresh ink, and then the moves: a square to ink, or the line x or y to fold along.
+import ./draft { Draft }
+import ./grid { Crease, Line, PageSize, Position, Square }
+import ./sheet { Freshness, Move }
+
+const column_letters = "abcdefghijkl"
+
+pub fn column_name(column: Position) -> Text { "{Char(column_letters[column])}".upper_ascii() }
+
+// Squares are named as in a spreadsheet, so A1 is at the top left.
+pub fn square_name(square: Square) -> Text { "{column_name(square.column)}{square.row + 1}" }
+
+pub fn write(draft: Draft) -> Text {
+  var text = "{draft.size}-{draft.fresh}"
+  for move in draft.moves { text.add("-{write_move(move)}") }
+  text
+}
+
+pub fn write_move(move: Move) -> Text {
+  match move {
+    :ink(square) => square_name(square).lower_ascii()
+    :fold(crease) if crease.direction == :vertical => "x{crease.line}"
+    :fold(crease) => "y{crease.line}"
+  }
+}
+
+// The text may come from a stranger's link. If any of it is wrong, the result is none.
+pub fn read(text: Str) -> Draft? {
+  claim never panics
+
+  words = text.split('-').list()
+  if words.size < 2 { return none }
+  size = try PageSize.of(try words[0].to_int())
+  var draft = Draft { size, fresh: try Freshness.of(try words[1].to_int()) }
+  for word in words[2..] {
+    move = try read_move(word)
+    if not move.fits(size) { return none }
+    draft.moves.push(move)
+  }
+
+  draft
+}
+
+fn read_move(word: [u8]) -> Move? {
+  letter = try word.first()
+  number = try u8.of(try word[1..].parse_digits(10))
+  match letter {
+    'x' => :fold(Crease { direction: :vertical, line: try Line.of(number) })
+    'y' => :fold(Crease { direction: :horizontal, line: try Line.of(number) })
+    else => :ink(Square {
+      column: try Position.of(try column_letters.find(letter)),
+      row: try Position.of(Int(number) - 1),
+    })
+  }
+}
