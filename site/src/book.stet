@@ -3,7 +3,7 @@ import ./notation
 import ./puzzle { Puzzle }
 
 pub table Folio | title: Str        | solution: Str {
-  rosebud       | "Rosebud"         | "4-3-b1-a2-x2-y2"
+  wreath        | "Laurel Wreath"   | "6-4-c1-b2-a3-x3-y3"
   garden        | "Knot Garden"     | "8-4-a1-a4-x2-x4-y4"
   beetle        | "Stag Beetle"     | "6-3-c3-a1-b2-x3-y3"
   vines         | "Two Vines"       | "6-3-b2-b5-a1-x3-y2-y3"
@@ -25,7 +25,7 @@ pub table Folio | title: Str        | solution: Str {
 
 // What the scribe has written in the margin. The first few notes teach the game.
 pub table margin_note(folio: Folio) -> Str {
-  :rosebud   => "Eight petals, and supper is in four moves. I shall ink two, and let the page do the rest."
+  :wreath    => "Twelve leaves, and supper is in five moves. I shall ink one corner’s three, and let the page do the rest."
   :garden    => "Any line will fold, not only the middle one. What hangs over the edge prints nowhere."
   :beetle    => "He needs four legs but only one head. If the head goes down first, it will be dry in time."
   :vines     => "A copy is only as wet as its source. The first mark down is the first to stop printing."

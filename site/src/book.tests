@@ -2,7 +2,7 @@ import ./grid
 
 // These pictures were worked out from the solutions by a separate program.
 table drawn(folio: Folio) -> Str {
-  :rosebud   => ".##. #..# #..# .##."
+  :wreath    => "..##.. .#..#. #....# #....# .#..#. ..##.."
   :garden    => "#..##..# ........ ........ #..##..# #..##..# ........ ........ #..##..#"
   :beetle    => "#....# .#..#. ..##.. ...... .#..#. #....#"
   :vines     => "#....# .#..#. #....# #....# .#..#. #....#"
@@ -31,4 +31,4 @@ test "each folio's solution leaves its ornament, with no move to spare" {
   expect notation.write(puzzle.solution) == folio.solution
 }
 
-expect Folio.rosebud.next() == Folio.garden and Folio.carpet.next() is none
+expect Folio.wreath.next() == Folio.garden and Folio.carpet.next() is none

@@ -1,0 +1,49 @@
+// How the page tests make moves and read the board.
+import test_tabs { BrowserTab, TestColor, css }
+import ./notation
+import ./wording
+
+// Clicks through moves such as "b1-x2".
+pub fn play(tab: BrowserTab, moves: Str) {
+  draft = notation.read("12-1-{moves}") else panic("the moves are misspelled")
+  for move in draft.moves { tab.click(wording.move_label(move)) }
+}
+
+pub fn state_of(tab: BrowserTab, square: Str) -> Text {
+  tab.attribute("Ink {square}", "aria-description") else ""
+}
+
+// The color of the canvas at a point that's measured in squares.
+pub fn color_at(tab: BrowserTab, size: Int, x: F64, y: F64) -> TestColor {
+  canvas = tab.bounding_box(css(".board canvas"))
+  squares = tab.bounding_box(css(".squares"))
+  side = squares.width / F64(size)
+  tab.color_at(
+    css(".board canvas"),
+    squares.x - canvas.x + x * side,
+    squares.y - canvas.y + y * side,
+  )
+}
+
+// What the canvas shows, row by row: "." for bare paper, "o" for the pattern's outline, "w" for wet
+// ink, "d" for dry ink and "!" for a blot.
+pub fn painted(tab: BrowserTab, size: Int) -> Text {
+  var rows = List<Text>()
+  for row in 0..size {
+    // This point is inside every shape of mark, and clear of its number.
+    rows.push(
+      List
+        .filled_by(size, column => look_of(color_at(tab, size, F64(column) + 0.74, F64(row) + 0.5)))
+        .join("")
+    )
+  }
+
+  rows.join(" ")
+}
+
+fn look_of(color: TestColor) -> Text {
+  if color.b > color.r + 20 { return "w" }
+  if color.r < 100 { return "d" }
+  if color.g < 80 { return "!" }
+  if color.b < 165 { "o" } else { "." }
+}
