@@ -2,6 +2,7 @@
 import ./board { Board }
 import ./book
 import ./desk
+import ./panel { Panel }
 
 view Page() {
   <div class="desk dark">
@@ -13,6 +14,7 @@ view Page() {
         <p class="note">{book.margin_note(desk.folio)}</p>
       </hgroup>
       <div class="stage"><Board/></div>
+      <Panel/>
     </main>
   </div>
 }

@@ -72,8 +72,6 @@ view Tab(crease: Crease) {
     aria-label={wording.move_label(:fold(crease))}
     on.click={desk.play(:fold(crease))}
   >
-    <Icon
-      name={if crease.direction == :vertical { icons.fold_horizontal } else { icons.fold_vertical }}
-    />
+    <Icon name={wording.move_icon(:fold(crease))}/>
   </button>
 }

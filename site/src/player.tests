@@ -47,3 +47,6 @@ fn look_of(color: TestColor) -> Text {
   if color.g < 80 { return "!" }
   if color.b < 165 { "o" } else { "." }
 }
+
+// The moves made, par, the squares left to fill, and how long the ink stays wet.
+pub fn tally(tab: BrowserTab) -> Text { tab.texts(css(".tally dd")).join(" ") }

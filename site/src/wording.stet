@@ -1,4 +1,5 @@
-// Puts squares and moves into words.
+// The words and icons that stand for squares, moves and results.
+import icons
 import ./grid { Crease, Square }
 import ./notation { column_name }
 import ./sheet { Move, Sheet }
@@ -7,6 +8,14 @@ pub fn move_label(move: Move) -> Text {
   match move {
     :ink(square) => "Ink {notation.square_name(square)}"
     :fold(crease) => "Fold between {sides(crease)}"
+  }
+}
+
+pub fn move_icon(move: Move) -> icons.Drawing {
+  match move {
+    :ink(_) => icons.droplet
+    :fold(crease) if crease.direction == :vertical => icons.fold_horizontal
+    :fold(_) => icons.fold_vertical
   }
 }
 
@@ -22,4 +31,34 @@ pub fn square_state(paper: Sheet, square: Square, is_wanted: Bool) -> Text {
   wetness = paper.mark(square) else return if is_wanted { "needs ink" } else { "blank" }
   kind = if is_wanted { "ink" } else { "blot" }
   if wetness == 0 { "dry {kind}" } else { "{kind}, wet for {wetness}" }
+}
+
+pub fn advice(paper: Sheet) -> Str {
+  inked = paper.inked_squares()
+  if inked.is_empty() {
+    "Fill every outlined square, and no others. Tap one to ink it."
+  } else if inked.all(square => paper.wetness(square) == 0) {
+    "All the ink is dry, so a fold would print nothing. Ink another square."
+  } else {
+    "Ink another square, or fold at a round tab to copy every wet mark. A mark’s number is how many moves it stays wet."
+  }
+}
+
+pub fn blot_warning(blots: [Square]) -> Text {
+  where_it_is = match blots {
+    [only] => "at {notation.square_name(only)}"
+    [first, second] => "at {notation.square_name(first)} and {notation.square_name(second)}"
+    else => "on {blots.size} squares"
+  }
+
+  "Ink outside the pattern, {where_it_is}!"
+}
+
+pub fn praise(moves: Int, par: Int) -> Text {
+  if moves < par {
+    return "That beats par by {par - moves}. Laziness of the highest order!"
+  }
+
+  if moves == par { return "That’s par, and it earns the gold leaf." }
+  "A lazier scribe would take {par}, and earn the gold leaf."
 }

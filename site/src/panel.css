@@ -1,0 +1,138 @@
+.panel {
+  grid-area: panel;
+  display: flex;
+  flex-direction: column;
+}
+
+/* Every slip has the same height, so that the buttons below it stay under the pointer. */
+.slip {
+  display: flex;
+  flex-direction: column;
+  align-items: start;
+  justify-content: center;
+  gap: 0.3rem;
+  min-height: 8.5rem;
+  padding: 0.6rem 1rem;
+  border: 1px solid rgb(232 189 94 / 0.22);
+  border-radius: 6px;
+  background: rgb(0 0 0 / 0.25);
+  line-height: 1.3;
+}
+
+.slip p {
+  margin: 0;
+}
+
+.slip strong {
+  font-size: 1.1rem;
+}
+
+.slip.blotted {
+  border-color: #e5675c;
+  background: #6b1812;
+  color: #ffeee6;
+}
+
+.slip.finished {
+  border-color: var(--gold);
+  background: rgb(232 189 94 / 0.12);
+}
+
+.slip.finished strong {
+  color: var(--gold);
+}
+
+.controls {
+  display: grid;
+  grid-auto-columns: 1fr;
+  grid-auto-flow: column;
+  gap: 0.4rem;
+  margin-top: 0.75rem;
+}
+
+.controls button {
+  flex-direction: column;
+  gap: 0.1rem;
+  height: auto;
+  padding: 0.45rem 0;
+  font-size: 0.9rem;
+}
+
+.tally {
+  display: flex;
+  justify-content: space-between;
+  margin: 1.5rem 0 1rem;
+  text-align: center;
+}
+
+.tally > div {
+  flex: 1;
+}
+
+.tally dt {
+  color: #c4ae88;
+  font-size: 0.72rem;
+  letter-spacing: 0.1em;
+  text-transform: uppercase;
+}
+
+.tally dd {
+  margin: 0;
+  font-size: 2rem;
+  font-variant-numeric: lining-nums;
+  line-height: 1.2;
+}
+
+.track {
+  display: flex;
+  flex-wrap: wrap;
+  justify-content: center;
+  gap: 0.3rem;
+  max-height: 9rem;
+  margin: 0;
+  padding: 0;
+  overflow: auto;
+  list-style: none;
+}
+
+.track li {
+  position: relative;
+  display: grid;
+  place-items: center;
+  width: 1.85rem;
+  height: 1.85rem;
+  margin: 0;
+  border: 1px dashed rgb(232 189 94 / 0.5);
+  border-radius: 50%;
+}
+
+.track .made {
+  border: none;
+  background: var(--gold);
+  color: #2a1a0c;
+}
+
+.track .late {
+  background: #6d5a45;
+  color: #f1e5cc;
+}
+
+@media (max-width: 800px) {
+  .slip {
+    min-height: 6.5rem;
+    padding-block: 0.3rem;
+    font-size: 0.92rem;
+  }
+
+  .slip strong {
+    font-size: 1rem;
+  }
+
+  .tally {
+    margin: 0.75rem 0 0.5rem;
+  }
+
+  .tally dd {
+    font-size: 1.5rem;
+  }
+}

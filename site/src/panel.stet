@@ -1,0 +1,75 @@
+// What stands beside the board: how the page is going, the count of moves, and the controls.
+import icons { Icon }
+import ./desk
+import ./puzzle { Puzzle }
+import ./sheet { Move }
+import ./wording
+
+pub view Panel() {
+  <div class="panel">
+    <Standing puzzle={desk.puzzle}/>
+    <Controls/>
+    <Tally puzzle={desk.puzzle}/>
+  </div>
+}
+
+view Standing(puzzle: Puzzle) {
+  if desk.verdict == :blotted {
+    <div class="slip blotted" role="alert">
+      <p><strong>{wording.blot_warning(puzzle.blots(desk.sheet))}</strong></p>
+      <p>"No later move can remove it."</p>
+      <button class="small" on.click={desk.rewind(puzzle.clean_moves(desk.draft))}>
+        "Go back to before the blot"
+      </button>
+    </div>
+  }
+
+  <div role="status">
+    match desk.verdict {
+      :unfinished => <div class="slip"><p>{wording.advice(desk.sheet)}</p></div>
+      :blotted => {}
+      :finished => <Finished moves={desk.draft.moves.size} par={puzzle.par()}/>
+    }
+  </div>
+}
+
+view Finished(moves: Int, par: Int) {
+  <div class="slip finished">
+    <p><strong>"Finished in {moves.with_noun("move", "moves")}."</strong></p>
+    <p>{wording.praise(moves, par)}</p>
+  </div>
+}
+
+view Controls() {
+  <div class="controls">
+    <button disabled={not desk.history.can_undo()} on.click={desk.undo()}>
+      <Icon name={icons.undo_2}/>"Undo"
+    </button>
+    <button disabled={not desk.history.can_redo()} on.click={desk.redo()}>
+      <Icon name={icons.redo_2}/>"Redo"
+    </button>
+    <button disabled={desk.draft.moves.is_empty()} on.click={desk.rewind(0)}>
+      <Icon name={icons.rotate_ccw}/>"Restart"
+    </button>
+  </div>
+}
+
+view Tally(puzzle: Puzzle) {
+  <dl class="tally">
+    <div><dt>"Moves"</dt><dd>{desk.draft.moves.size}</dd></div>
+    <div><dt>"Par"</dt><dd>{puzzle.par()}</dd></div>
+    <div><dt>"To fill"</dt><dd>{puzzle.gaps(desk.sheet).size}</dd></div>
+    <div><dt>"Dries in"</dt><dd>{desk.draft.fresh}</dd></div>
+  </dl>
+  <ol class="track" aria-label="Moves made">
+    for at, move in desk.draft.moves key at {
+      <li class="made" class.late={at >= puzzle.par()}><Token move={move}/></li>
+    }
+    for at in desk.draft.moves.size..puzzle.par() { <li aria-hidden="true"></li> }
+  </ol>
+}
+
+view Token(move: Move) {
+  <Icon name={wording.move_icon(move)}/>
+  <span class="sr-only">{wording.move_label(move)}</span>
+}
