@@ -23,6 +23,16 @@
     #1b120c;
 }
 
+.desk button:not(.plain, .primary, .ghost) {
+  border: 1px solid rgb(232 189 94 / 0.25);
+  background: #3a2817;
+  color: #f1e5cc;
+}
+
+.desk button:not(.plain, .primary, .ghost):enabled:hover {
+  background: #513820;
+}
+
 .desk > header {
   display: flex;
   align-items: center;

@@ -9,7 +9,7 @@
   -webkit-tap-highlight-color: transparent;
 }
 
-canvas {
+.board :global(canvas) {
   position: absolute;
   inset: calc(-1 * var(--margin));
   width: calc(14 * var(--margin));
@@ -31,6 +31,12 @@ canvas {
 
 .creases {
   pointer-events: none;
+  transition: opacity 0.15s;
+}
+
+/* The tabs would float over a moving page. They can still be pressed while they're faded. */
+.creases.away {
+  opacity: 0;
 }
 
 .spot,

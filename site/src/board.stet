@@ -1,58 +1,33 @@
 // The page on the desk. A canvas shows it, and real buttons lie over its squares and its lines.
-import browser
 import icons { Icon }
 import ./desk
 import ./grid { Crease, Square }
+import ./motion
 import ./paint/scene { Scene }
+import ./picture { Picture }
 import ./wording
 
-live shown = Scene { sheet: desk.sheet, pattern: desk.puzzle.pattern }
+live shown = Scene {
+  sheet: desk.sheet,
+  pattern: desk.puzzle.pattern,
+  creases: desk.draft.creases(),
+  motion: motion.current,
+}
 
 pub view Board() {
   live size = desk.draft.size
 
   <div class="board">
-    <Picture/>
+    <Picture shown={@shown}/>
     <div class="squares" role="group" aria-label="Squares" style.--size={@size}>
       for square in grid.squares(@size) key (square.column, square.row) { <Spot square={square}/> }
     </div>
-    <div class="creases" role="group" aria-label="Folds">
+    <div class="creases" class.away={motion.is_folding} role="group" aria-label="Folds">
       for crease in grid.creases(@size) key (crease.direction, crease.line) {
         <Tab crease={crease}/>
       }
     </div>
   </div>
-}
-
-view Picture() {
-  var canvas: HTMLCanvasElement? = none
-  var pixels = 0
-
-  // The canvas gets one pixel for each of the screen's, so that its lines are sharp.
-  fn fit(element: HTMLCanvasElement) {
-    @pixels = (F64(element.client_width) * window.device_pixel_ratio).to_int_clamped(1, 2400)
-  }
-
-  task repaint {
-    restart on @shown, @pixels
-
-    element = @canvas else return
-    if element.width != @pixels {
-      element.width = @pixels
-      element.height = @pixels
-    }
-
-    scene.paint(element, @shown)
-  }
-
-  <canvas
-    aria-hidden="true"
-    on.mount={
-      @canvas = element
-      fit(element)
-      ResizeObserver(_ => fit(element)).observe(element)
-    }
-  ></canvas>
 }
 
 view Spot(square: Square) {

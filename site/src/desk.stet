@@ -2,6 +2,7 @@
 import extra/undo { History }
 import ./book { Folio }
 import ./draft { Draft }
+import ./motion
 import ./sheet { Move }
 
 pub const folio = Folio.wreath
@@ -14,12 +15,22 @@ pub live verdict = @puzzle.verdict(@sheet)
 
 pub fn play(move: Move) {
   if @verdict == :finished { return }
+  motion.show(@sheet, move)
   @history.change(edit @draft, it => it.moves.push(move))
 }
 
 // Takes back all but the first `count` moves. This is a single step, which can itself be undone.
-pub fn rewind(count: Size) { @history.change(edit @draft, it => it.moves.truncate(count)) }
+pub fn rewind(count: Size) {
+  motion.stop()
+  @history.change(edit @draft, it => it.moves.truncate(count))
+}
 
-pub fn undo() { @history.undo(edit @draft) }
+pub fn undo() {
+  motion.stop()
+  @history.undo(edit @draft)
+}
 
-pub fn redo() { @history.redo(edit @draft) }
+pub fn redo() {
+  motion.stop()
+  @history.redo(edit @draft)
+}

@@ -1,5 +1,5 @@
 // The moves that have been made on a page. What the page looks like follows from them.
-import ./grid { PageSize }
+import ./grid { Crease, PageSize }
 import ./sheet { Freshness, Move, Sheet }
 
 pub data Draft { size: PageSize, fresh: Freshness, moves: List<Move> = [] }
@@ -17,6 +17,11 @@ pub fn Draft.stages(self) -> List<Sheet> {
   var found: List<Sheet> = [Sheet(@size, @fresh)]
   for at, move in @moves { found.push(found[at].after(move)) }
   found
+}
+
+// Each line that has been folded, once.
+pub fn Draft.creases(self) -> List<Crease> {
+  grid.creases(@size).filter(crease => @moves.has(:fold(crease)))
 }
 
 // The draft as it stood after `count` moves.

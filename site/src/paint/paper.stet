@@ -15,6 +15,17 @@ pub fn width(size: PageSize) -> F64 { F64(size) + 2.0 * margin(size) }
 // A line this wide looks the same on a page of any size.
 pub fn hairline(size: PageSize) -> F64 { F64(size) / 600.0 }
 
+// The shadow that the paper casts on the desk.
+pub fn paint_shadow(pen: CanvasRenderingContext2D, x: F64, y: F64, across: F64, down: F64) {
+  pen.save()
+  pen.shadow_color = "rgb(0 0 0 / 0.65)"
+  pen.shadow_blur = F64(pen.canvas.width) / 30.0
+  pen.shadow_offset_y = F64(pen.canvas.width) / 100.0
+  pen.fill_style = "#dcc28f"
+  pen.fill_rect(x, y, across, down)
+  pen.restore()
+}
+
 pub fn paint_vellum(pen: CanvasRenderingContext2D, size: PageSize) {
   middle = F64(size) / 2.0
   tone = pen.create_radial_gradient(middle, middle, middle * 0.5, middle, middle, middle * 1.75)
@@ -54,6 +65,17 @@ pub fn paint_ruling(pen: CanvasRenderingContext2D, size: PageSize) {
   for at in 0..size {
     write(pen, notation.column_name(at), F64(at) + 0.5, beyond, margin(size) * 0.33)
     write(pen, "{at + 1}", beyond, F64(at) + 0.5, margin(size) * 0.33)
+  }
+}
+
+// Paper remembers where it has been folded.
+pub fn paint_old_crease(pen: CanvasRenderingContext2D, crease: Crease, size: PageSize) {
+  pen.begin_path()
+  trace_crease(pen, crease, size, overshoot: margin(size))
+  pen.stroke_style = "rgb(120 80 35 / 0.045)"
+  for breadth in [16.0, 8.0, 3.0, 1.5] {
+    pen.line_width = breadth * hairline(size)
+    pen.stroke()
   }
 }
 

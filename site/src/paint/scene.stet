@@ -1,24 +1,43 @@
 // Paints the whole page.
 import browser
-import ../grid { PageSize, Square }
-import ../sheet { Sheet }
+import ../grid { Crease, PageSize, Square }
+import ../sheet { Move, Sheet }
+import ./flap
 import ./marks
 import ./paper
 
 // All that's needed to paint one frame.
-pub data Scene { sheet: Sheet, pattern: Sheet }
+pub data Scene { sheet: Sheet, pattern: Sheet, creases: List<Crease>, motion: Motion? }
 
-pub fn paint(canvas: HTMLCanvasElement, scene: Scene) {
+// A move that's being played out, with a `progress` from 0 to 1.
+pub data Motion { before: Sheet, move: Move, progress: F64 }
+
+// `spare` is a canvas that isn't shown, which holds the flat page while it's being folded.
+pub fn paint(canvas: HTMLCanvasElement, spare: HTMLCanvasElement, scene: Scene) {
   pen = canvas.get_context("2d") else return
   size = scene.sheet.size
+  margin = paper.margin(size)
 
   // The canvas goes past the paper by another margin, as board.css expects.
-  frame(pen, size, border: 2.0 * paper.margin(size))
-  paint_face(pen, scene)
+  frame(pen, size, border: 2.0 * margin)
+  if scene.motion is some(motion) and motion.move is :fold(crease) {
+    spare_pen = spare.get_context("2d") else return
+    frame(spare_pen, size, border: margin)
+
+    // The ink changes while the page is shut.
+    paint_face(
+      spare_pen,
+      if motion.progress < 0.5 { Scene { ..scene, sheet: motion.before } } else { scene },
+    )
+    flap.paint(pen, spare, size, crease, flap.angle_at(motion.progress))
+  } else {
+    paper.paint_shadow(pen, -margin, -margin, paper.width(size), paper.width(size))
+    paint_face(pen, scene)
+  }
 }
 
 // Wipes the canvas, and fits it to the grid with a border around it.
-fn frame(pen: CanvasRenderingContext2D, size: PageSize, border: F64) {
+fn frame(pen: CanvasRenderingContext2D, size: PageSize, border: F64 = 0.0) {
   pen.reset()
   scale = F64(pen.canvas.width) / (F64(size) + 2.0 * border)
   pen.scale(scale, scale)
@@ -28,6 +47,7 @@ fn frame(pen: CanvasRenderingContext2D, size: PageSize, border: F64) {
 fn paint_face(pen: CanvasRenderingContext2D, scene: Scene) {
   size = scene.sheet.size
   paper.paint_vellum(pen, size)
+  for crease in scene.creases { paper.paint_old_crease(pen, crease, size) }
   paper.paint_ruling(pen, size)
   for square in grid.squares(size) {
     marks.at_square(pen, square, () => paint_square(pen, scene, square))
@@ -39,6 +59,13 @@ fn paint_square(pen: CanvasRenderingContext2D, scene: Scene, square: Square) {
   is_wanted = scene.pattern.has_ink(square)
   if is_wanted { marks.paint_outline(pen, shape) }
   wetness = scene.sheet.mark(square) else return
+
+  // A fresh drop spreads out from the quill.
+  if scene.motion is some(motion) and motion.move == :ink(square) {
+    spread = 1.0 - 0.8 * (1.0 - motion.progress) * (1.0 - motion.progress)
+    pen.scale(spread, spread)
+  }
+
   if is_wanted {
     marks.paint_ink(pen, shape, wetness, scene.sheet.fresh)
   } else {

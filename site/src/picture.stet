@@ -1,0 +1,39 @@
+// A canvas that shows a scene, and is painted again only when the scene or its own size changes.
+import browser
+import ./paint/scene { Scene }
+
+pub view Picture(shown: Scene) {
+  var canvas: HTMLCanvasElement? = none
+  var spare = document.create_element("canvas").as<HTMLCanvasElement>()
+  var pixels = 1
+
+  // The canvas gets one pixel for each of the screen's, so that its lines are sharp.
+  fn fit(element: HTMLCanvasElement) {
+    @pixels = (F64(element.client_width) * window.device_pixel_ratio).to_int_clamped(1, 2000)
+  }
+
+  task repaint {
+    restart on shown, @pixels, @canvas is none
+
+    front = @canvas else return
+    back = @spare else return
+    resize(front, @pixels)
+    resize(back, @pixels)
+    scene.paint(front, back, shown)
+  }
+
+  <canvas
+    aria-hidden="true"
+    on.mount={
+      @canvas = element
+      fit(element)
+      ResizeObserver(_ => fit(element)).observe(element)
+    }
+  ></canvas>
+}
+
+fn resize(canvas: HTMLCanvasElement, pixels: Int) {
+  if canvas.width == pixels and canvas.height == pixels { return }
+  canvas.width = pixels
+  canvas.height = pixels
+}
