@@ -27,6 +27,7 @@
 .squares {
   display: grid;
   grid-template: repeat(var(--size), 1fr) / repeat(var(--size), 1fr);
+  touch-action: pinch-zoom;
 }
 
 .creases {

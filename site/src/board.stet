@@ -2,6 +2,7 @@
 import icons { Icon }
 import ./desk
 import ./grid { Crease, Square }
+import ./hand
 import ./motion
 import ./paint/scene { Scene }
 import ./picture { Picture }
@@ -12,6 +13,7 @@ live shown = Scene {
   pattern: desk.puzzle.pattern,
   creases: desk.draft.creases(),
   motion: motion.current,
+  aim: if desk.verdict == :finished { none } else { hand.aim },
 }
 
 pub view Board() {
@@ -19,7 +21,15 @@ pub view Board() {
 
   <div class="board">
     <Picture shown={@shown}/>
-    <div class="squares" role="group" aria-label="Squares" style.--size={@size}>
+    <div
+      class="squares"
+      role="group"
+      aria-label="Squares"
+      style.--size={@size}
+      on.pointermove={hand.follow(event)}
+      on.pointerup={hand.release(event)}
+      on.pointercancel={hand.cancel()}
+    >
       for square in grid.squares(@size) key (square.column, square.row) { <Spot square={square}/> }
     </div>
     <div class="creases" class.away={motion.is_folding} role="group" aria-label="Folds">
@@ -35,7 +45,12 @@ view Spot(square: Square) {
     class="plain spot"
     aria-label={wording.move_label(:ink(square))}
     aria-description={wording.square_state(desk.sheet, square, desk.puzzle.wants(square))}
-    on.click={desk.play(:ink(square))}
+    on.pointerenter={hand.enter(:ink(square))}
+    on.pointerleave={hand.leave(:ink(square))}
+    on.pointerdown={hand.press(square, event)}
+    // With this handler, the square keeps hearing the pointer after it has been dragged away.
+    on.pointermove={}
+    on.click={hand.click(square, event)}
   ></button>
 }
 
@@ -45,7 +60,11 @@ view Tab(crease: Crease) {
     style.--line={crease.line}
     style.--size={desk.draft.size}
     aria-label={wording.move_label(:fold(crease))}
-    on.click={desk.play(:fold(crease))}
+    on.pointerenter={hand.enter(:fold(crease))}
+    on.pointerleave={hand.leave(:fold(crease))}
+    on.focus={hand.enter(:fold(crease))}
+    on.blur={hand.leave(:fold(crease))}
+    on.click={hand.play(:fold(crease))}
   >
     <Icon name={wording.move_icon(:fold(crease))}/>
   </button>

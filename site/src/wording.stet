@@ -40,7 +40,7 @@ pub fn advice(paper: Sheet) -> Str {
   } else if inked.all(square => paper.wetness(square) == 0) {
     "All the ink is dry, so a fold would print nothing. Ink another square."
   } else {
-    "Ink another square, or fold at a round tab to copy every wet mark. A mark’s number is how many moves it stays wet."
+    "Ink another square, or fold to copy every wet mark: press a round tab, or drag across the page. A mark’s number is how many more moves it stays wet."
   }
 }
 

@@ -5,9 +5,10 @@ import ../sheet { Move, Sheet }
 import ./flap
 import ./marks
 import ./paper
+import ./preview
 
 // All that's needed to paint one frame.
-pub data Scene { sheet: Sheet, pattern: Sheet, creases: List<Crease>, motion: Motion? }
+pub data Scene { sheet: Sheet, pattern: Sheet, creases: List<Crease>, motion: Motion?, aim: Move? }
 
 // A move that's being played out, with a `progress` from 0 to 1.
 pub data Motion { before: Sheet, move: Move, progress: F64 }
@@ -33,6 +34,7 @@ pub fn paint(canvas: HTMLCanvasElement, spare: HTMLCanvasElement, scene: Scene) 
   } else {
     paper.paint_shadow(pen, -margin, -margin, paper.width(size), paper.width(size))
     paint_face(pen, scene)
+    if scene.aim is some(move) { preview.paint(pen, scene.sheet, scene.pattern, move) }
   }
 }
 

@@ -1,0 +1,72 @@
+// What the player is about to do: the move under the pointer, or the fold that's being dragged.
+import ./desk
+import ./gesture
+import ./grid { Crease, Square }
+import ./sheet { Move }
+
+data Drag { pointer: Int, from: Square, crease: Crease? = none }
+
+var hovered: Move? = none
+var drag: Drag? = none
+
+// A browser ends a drag with a click on the square where it began, and that mustn't ink it.
+var has_dragged = false
+
+pub live aim = if @drag is some(held) and @has_dragged {
+  held.crease.map(it => Move.fold(it))
+} else {
+  @hovered
+}
+
+pub fn enter(move: Move) { @hovered = move }
+
+pub fn leave(move: Move) {
+  if @hovered == move { @hovered = none }
+}
+
+pub fn play(move: Move) {
+  @hovered = none
+  desk.play(move)
+}
+
+pub fn press(square: Square, event: PointerEvent) {
+  if event.button != 0 or @drag is not none { return }
+  @drag = Drag { pointer: event.id, from: square }
+  @has_dragged = false
+}
+
+// The event has to be measured against the whole grid.
+pub fn follow(event: PointerEvent) {
+  held = @drag else return
+  if held.pointer != event.id { return }
+  size = desk.draft.size
+  (x, y) = (event.x / event.width * F64(size), event.y / event.height * F64(size))
+  if gesture.has_left(held.from, x, y) { @has_dragged = true }
+  @drag = Drag { ..held, crease: gesture.crease_for(held.from, x, y, size) }
+}
+
+pub fn release(event: PointerEvent) {
+  held = @drag else return
+  if held.pointer != event.id { return }
+  @drag = none
+  if held.crease is some(crease) { play(:fold(crease)) }
+}
+
+pub fn cancel() {
+  if @drag is none { return }
+  @drag = none
+  @has_dragged = true
+}
+
+// A click that comes from the keyboard has a count of 0.
+pub fn click(square: Square, event: PointerEvent) {
+  if event.click_count == 0 or not @has_dragged { play(:ink(square)) }
+}
+
+// A button that's let go in another window is never reported.
+task cancel_on_blur {
+  loop {
+    await Window.wait_for(["blur"])
+    cancel()
+  }
+}

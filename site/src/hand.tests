@@ -1,0 +1,59 @@
+import test_tabs { BrowserTab, css, open_blank_tab, open_tab, wait }
+import ./player { color_at }
+
+with test_tabs
+
+fn moves(tab: BrowserTab) -> List<Text> { tab.texts(css(".track .made")) }
+
+fn point_at_square(tab: BrowserTab, column: F64, row: F64) {
+  side = tab.bounding_box(css(".squares")).width / 6.0
+  tab.point_at(css(".squares"), (column + 0.5) * side, (row + 0.5) * side)
+}
+
+test "hovering over a tab shows the prints and the blots to come, and makes no move" {
+  tab = open_tab("/")
+  tab.click("Ink B2")
+  tab.hover("Fold between columns C and D")
+  wait(400ms)
+  print = color_at(tab, 6, 4.5, 1.5)
+  expect print.b > print.r
+  tab.hover("Fold between columns B and C")
+  wait(50ms)
+  expect color_at(tab, 6, 2.5, 1.5).g < 80 and color_at(tab, 6, 4.5, 1.5).r > 200
+  tab.hover(css("h1"))
+  wait(50ms)
+  expect color_at(tab, 6, 2.5, 1.5).g > 200 and moves(tab) == ["Ink B2"]
+}
+
+test "dragging a square onto another folds the page, and inks nothing" {
+  tab = open_tab("/")
+  tab.drag("Ink B2", "Ink E2")
+  tab.drag("Ink A6", "Ink A3")
+  tab.click("Ink C1")
+  expect moves(tab) == ["Fold between columns C and D", "Fold between rows 4 and 5", "Ink C1"]
+}
+
+test "a drag is called off by going back, or by leaving the paper" {
+  tab = open_tab("/")
+  point_at_square(tab, 1.0, 1.0)
+  tab.pointer_down()
+  point_at_square(tab, 4.0, 1.0)
+  if each(true, false) { point_at_square(tab, 1.0, 1.0) } else { tab.hover(css("h1")) }
+  tab.pointer_up()
+  expect moves(tab).is_empty()
+}
+
+test "a finger inks and folds, but not if the browser interrupts it" {
+  tab = open_blank_tab()
+  tab.add_touch_screen()
+  tab.visit("/")
+  side = tab.bounding_box(css(".squares")).width / 6.0
+  tab.finger_down(css(".squares"), 1.5 * side, 1.5 * side)
+  tab.finger_move(css(".squares"), 4.5 * side, 1.5 * side)
+  tab.cancel_touch()
+  tab.tap("Ink B2")
+  tab.finger_down(css(".squares"), 1.5 * side, 1.5 * side)
+  tab.finger_move(css(".squares"), 1.5 * side, 4.5 * side)
+  tab.finger_up()
+  expect moves(tab) == ["Ink B2", "Fold between rows 3 and 4"]
+}
