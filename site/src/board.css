@@ -36,7 +36,8 @@
 }
 
 /* The tabs would float over a moving page. They can still be pressed while they're faded. */
-.creases.away {
+.creases.away,
+.finished .creases {
   opacity: 0;
 }
 
@@ -47,6 +48,10 @@
   padding: 0;
   background: none;
   cursor: pointer;
+}
+
+.finished button {
+  cursor: default;
 }
 
 .spot:focus-visible,

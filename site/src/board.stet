@@ -14,12 +14,13 @@ live shown = Scene {
   creases: desk.draft.creases(),
   motion: motion.current,
   aim: if desk.verdict == :finished { none } else { hand.aim },
+  illumination: motion.illumination,
 }
 
 pub view Board() {
   live size = desk.draft.size
 
-  <div class="board">
+  <div class="board" class.finished={desk.verdict == :finished}>
     <Picture shown={@shown}/>
     <div
       class="squares"

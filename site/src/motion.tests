@@ -1,4 +1,4 @@
-import test_tabs { open_tab, wait }
+import test_tabs { BrowserTab, open_tab, wait }
 import ./player { color_at, painted, play, tally }
 
 with test_tabs
@@ -34,4 +34,24 @@ test "nothing swings for someone who has asked for less motion" {
   play(tab, "b2-x3")
   wait(100ms)
   expect painted(tab, 6) == "..oo.. .w..w. o....o o....o .o..o. ..oo.."
+}
+
+// This is a point on the right edge of the mark at A3.
+fn has_gold_edge(tab: BrowserTab) -> Bool {
+  edge = color_at(tab, 6, 0.95, 2.5)
+  edge.r > 180 and edge.r > edge.b + 60
+}
+
+test "a finished page is colored in, with gold only at par, until it's undone" {
+  tab = open_tab("/")
+  tab.set_frame_rate(10)
+  is_par = each(true, false)
+  play(tab, if is_par { "c1-b2-a3-x3-y3" } else { "c1-c1-b2-a3-x3-y3" })
+  wait(3s)
+  leaf = color_at(tab, 6, 1.8, 1.25)
+  expect leaf.g > leaf.r + 40 and leaf.g > leaf.b
+  expect has_gold_edge(tab) == is_par
+  tab.click("Undo")
+  wait(200ms)
+  expect painted(tab, 6) == "..ww.. .w..w. w....w o....o .o..o. ..oo.."
 }

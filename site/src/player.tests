@@ -30,10 +30,10 @@ pub fn color_at(tab: BrowserTab, size: Int, x: F64, y: F64) -> TestColor {
 pub fn painted(tab: BrowserTab, size: Int) -> Text {
   var rows = List<Text>()
   for row in 0..size {
-    // This point is inside every shape of mark, and clear of its number.
+    // This point is inside every shape of mark, and clear of its number or its flower.
     rows.push(
       List
-        .filled_by(size, column => look_of(color_at(tab, size, F64(column) + 0.74, F64(row) + 0.5)))
+        .filled_by(size, column => look_of(color_at(tab, size, F64(column) + 0.73, F64(row) + 0.6)))
         .join("")
     )
   }

@@ -48,6 +48,25 @@ pub fn paint_outline(pen: CanvasRenderingContext2D, shape: Shape) {
   pen.stroke_style = "#a5713a"
   pen.line_width = 0.022
   pen.stroke()
+  pen.fill_style = "rgb(165 113 58 / 0.3)"
+  paint_fleuron(pen)
+}
+
+// A small flower, in the pen's fill.
+pub fn paint_fleuron(pen: CanvasRenderingContext2D) {
+  pen.save()
+  paint_dot(pen, 0.0, 0.0, 0.035)
+  for _ in 0..4 {
+    pen.rotate(tau / 4.0)
+    pen.begin_path()
+    pen.move_to(0.05, 0)
+    pen.quadratic_curve_to(0.16, -0.1, 0.28, 0)
+    pen.quadratic_curve_to(0.16, 0.1, 0.05, 0)
+    pen.fill()
+    paint_dot(pen, 0.135, 0.135, 0.026)
+  }
+
+  pen.restore()
 }
 
 // Wet ink is a glossy blue that dulls with each move, and dry ink is a flat brown.
@@ -56,6 +75,8 @@ pub fn paint_ink(pen: CanvasRenderingContext2D, shape: Shape, wetness: Wetness, 
   if wetness == 0 {
     pen.fill_style = "#4b3526"
     pen.fill()
+    pen.fill_style = "rgb(240 220 180 / 0.22)"
+    paint_fleuron(pen)
     return
   }
 

@@ -3,12 +3,20 @@ import browser
 import ../grid { Crease, PageSize, Square }
 import ../sheet { Move, Sheet }
 import ./flap
+import ./illumination { Illumination }
 import ./marks
 import ./paper
 import ./preview
 
 // All that's needed to paint one frame.
-pub data Scene { sheet: Sheet, pattern: Sheet, creases: List<Crease>, motion: Motion?, aim: Move? }
+pub data Scene {
+  sheet: Sheet,
+  pattern: Sheet,
+  creases: List<Crease>,
+  motion: Motion?,
+  aim: Move?,
+  illumination: Illumination?,
+}
 
 // A move that's being played out, with a `progress` from 0 to 1.
 pub data Motion { before: Sheet, move: Move, progress: F64 }
@@ -50,10 +58,16 @@ fn paint_face(pen: CanvasRenderingContext2D, scene: Scene) {
   size = scene.sheet.size
   paper.paint_vellum(pen, size)
   for crease in scene.creases { paper.paint_old_crease(pen, crease, size) }
+
+  // The ruling was only a guide, so it's rubbed out as the color goes on.
+  pen.global_alpha = 1.0 - (scene.illumination?.progress else 0.0)
   paper.paint_ruling(pen, size)
+  pen.global_alpha = 1.0
   for square in grid.squares(size) {
     marks.at_square(pen, square, () => paint_square(pen, scene, square))
   }
+
+  if scene.illumination is some(stage) { illumination.paint(pen, scene.sheet, stage) }
 }
 
 fn paint_square(pen: CanvasRenderingContext2D, scene: Scene, square: Square) {
