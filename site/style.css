@@ -42,11 +42,34 @@
   padding: 0 1.5rem;
 }
 
+.desk > header nav {
+  display: flex;
+  gap: 0.15rem;
+}
+
 h1 {
   margin: 0;
   color: var(--gold);
   font-size: 1.35rem;
   font-style: italic;
+  font-weight: 500;
+}
+
+.desk dialog {
+  border: 1px solid rgb(232 189 94 / 0.3);
+  background: #261a10;
+  color: #f1e5cc;
+}
+
+dialog > header {
+  display: flex;
+  align-items: start;
+  justify-content: space-between;
+}
+
+dialog h2 {
+  margin: 0;
+  font-size: 1.6rem;
   font-weight: 500;
 }
 

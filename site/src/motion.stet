@@ -35,7 +35,7 @@ live is_ready_for_color = desk.verdict == :finished and @current is none
 var coloring = 0.0
 
 pub live illumination = if @is_ready_for_color {
-  Illumination { is_gilded: desk.draft.moves.size <= desk.puzzle.par(), progress: @coloring }
+  Illumination { is_gilded: desk.puzzle.earns_gold(desk.draft.moves.size), progress: @coloring }
 } else {
   none
 }

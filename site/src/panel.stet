@@ -1,6 +1,7 @@
 // What stands beside the board: how the page is going, the count of moves, and the controls.
 import icons { Icon }
 import ./desk
+import ./places
 import ./puzzle { Puzzle }
 import ./sheet { Move }
 import ./wording
@@ -37,6 +38,11 @@ view Finished(moves: Int, par: Int) {
   <div class="slip finished">
     <p><strong>"Finished in {moves.with_noun("move", "moves")}."</strong></p>
     <p>{wording.praise(moves, par)}</p>
+    if desk.folio.next() is some(next) {
+      <a class="button primary small" href={places.address_of(next)}>
+        "Turn the page" <Icon name={icons.arrow_right}/>
+      </a>
+    }
   </div>
 }
 

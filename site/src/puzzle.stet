@@ -17,6 +17,11 @@ pub fn Puzzle.new(draft: Draft) -> Puzzle {
 
 pub fn Puzzle.par(self) -> Size { @solution.moves.size }
 
+pub fn Puzzle.earns_gold(self, moves: Int) -> Bool { moves <= @par() }
+
+// The blank page that the puzzle is played on.
+pub fn Puzzle.start(self) -> Draft { @solution.rewound(0) }
+
 pub fn Puzzle.wants(self, square: Square) -> Bool { @pattern.has_ink(square) }
 
 // The squares that have ink, and are outside the pattern.

@@ -12,10 +12,10 @@ import ./preview
 pub data Scene {
   sheet: Sheet,
   pattern: Sheet,
-  creases: List<Crease>,
-  motion: Motion?,
-  aim: Move?,
-  illumination: Illumination?,
+  creases: List<Crease> = [],
+  motion: Motion? = none,
+  aim: Move? = none,
+  illumination: Illumination? = none,
 }
 
 // A move that's being played out, with a `progress` from 0 to 1.
