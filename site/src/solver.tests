@@ -1,0 +1,62 @@
+import ./book { Folio }
+import ./draft { Draft }
+import ./helpers { fold_x, fold_y, ink }
+
+test "no page of the book can be finished in less than par" {
+  set_time_limit(120s)
+  puzzle = each(Folio.all).puzzle()
+  var effort = 10_000_000
+  expect shortest_finish(puzzle, puzzle.start().sheet(), puzzle.par() - 1, edit effort)
+    == :impossible
+}
+
+test "a search that runs out of effort says so" {
+  puzzle = Folio.carpet.puzzle()
+  var effort = 1000
+  expect shortest_finish(puzzle, puzzle.start().sheet(), puzzle.par(), edit effort) == :gave_up
+}
+
+// This tries every move at every turn, by the game's own rules.
+fn can_finish(puzzle: Puzzle, paper: Sheet, moves: Int) -> Bool {
+  verdict = puzzle.verdict(paper)
+  if verdict != :unfinished or moves == 0 { return verdict == :finished }
+  puzzle.pattern.inked_squares()
+      .any(square => can_finish(puzzle, paper.after(:ink(square)), moves - 1))
+    or grid.creases(paper.size)
+      .any(crease => can_finish(puzzle, paper.after(:fold(crease)), moves - 1))
+}
+
+type Quarter = Int where 0 <= it < 4
+type Third = Int where 1 <= it <= 3
+type SmallMove = dab(Quarter, Quarter) | across(Third) | down(Third)
+
+fn on_small_page(move: SmallMove) -> Move {
+  match move {
+    :dab(column, row) => ink(column, row)
+    :across(line) => fold_x(line)
+    :down(line) => fold_y(line)
+  }
+}
+
+test "the search finds a finish as short as trying every move does" (
+  fresh: Third,
+  first: (Quarter, Quarter),
+  rest: [SmallMove; 5],
+  made: Quarter,
+) {
+  set_time_limit(120s)
+  moves = [ink(first.0, first.1)] + rest.map(on_small_page)
+  puzzle = Puzzle(Draft { size: 4, fresh, moves })
+  var draft = puzzle.solution.rewound(made)
+  paper = draft.sheet()
+  var effort = 10_000_000
+  match shortest_finish(puzzle, paper, 4, edit effort) {
+    :found(finish) => {
+      draft.moves.extend(finish)
+      expect puzzle.verdict(draft.sheet()) == :finished
+      expect finish.is_empty() or not can_finish(puzzle, paper, finish.size - 1)
+    }
+    :impossible => expect not can_finish(puzzle, paper, 4)
+    :gave_up => expect false
+  }
+}
