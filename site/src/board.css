@@ -102,3 +102,21 @@
     color: #faf1da;
   }
 }
+
+.spot.hinted,
+.tab.hinted :global(svg) {
+  box-shadow: 0 0 0 0.5cqw #1f4fb5, 0 0 2.5cqw 1cqw rgb(60 120 255 / 0.6);
+}
+
+@media (prefers-reduced-motion: no-preference) {
+  .spot.hinted,
+  .tab.hinted :global(svg) {
+    animation: beckon 0.8s ease-in-out infinite alternate;
+  }
+}
+
+@keyframes beckon {
+  to {
+    box-shadow: 0 0 0 0.5cqw #1f4fb5, 0 0 0 0 rgb(60 120 255 / 0);
+  }
+}

@@ -3,6 +3,7 @@ import icons { Icon }
 import ./desk
 import ./grid { Crease, Square }
 import ./hand
+import ./hints { Hint }
 import ./motion
 import ./paint/scene { Scene }
 import ./picture { Picture }
@@ -44,6 +45,7 @@ pub view Board() {
 view Spot(square: Square) {
   <button
     class="plain spot"
+    class.hinted={desk.hint == Hint.play(:ink(square))}
     aria-label={wording.move_label(:ink(square))}
     aria-description={wording.square_state(desk.sheet, square, desk.puzzle.wants(square))}
     on.pointerenter={hand.enter(:ink(square))}
@@ -58,6 +60,7 @@ view Spot(square: Square) {
 view Tab(crease: Crease) {
   <button
     class="plain tab {crease.direction.name}"
+    class.hinted={desk.hint == Hint.play(:fold(crease))}
     style.--line={crease.line}
     style.--size={desk.draft.size}
     aria-label={wording.move_label(:fold(crease))}

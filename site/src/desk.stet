@@ -4,6 +4,7 @@ import storage
 import extra/undo { History }
 import ./book { Folio }
 import ./draft { Draft }
+import ./hints { Hint }
 import ./motion
 import ./places
 import ./progress { Progress }
@@ -16,6 +17,8 @@ pub var folio = places.asked_for() else @progress.bookmark()
 pub live puzzle = @folio.puzzle()
 pub var draft = @puzzle.start()
 pub var history = History<Draft>.new()
+
+pub var hint: Hint? = none
 
 pub live sheet = @draft.sheet()
 pub live verdict = @puzzle.verdict(@sheet)
@@ -32,7 +35,7 @@ task follow_address {
 
 fn open(next: Folio) {
   if next == @folio { return }
-  motion.stop()
+  settle()
   @folio = next
   @draft = @puzzle.start()
   @history.clear()
@@ -40,6 +43,7 @@ fn open(next: Folio) {
 
 pub fn play(move: Move) {
   if @verdict == :finished { return }
+  @hint = none
   motion.show(@sheet, move)
   @history.change(edit @draft, it => it.moves.push(move))
   if @verdict == :finished { record(@folio, @draft.moves.size) }
@@ -49,16 +53,26 @@ fn record(finished: Folio, moves: Int) { @saved.change(it => it.record(finished,
 
 // Takes back all but the first `count` moves. This is a single step, which can itself be undone.
 pub fn rewind(count: Size) {
-  motion.stop()
+  settle()
   @history.change(edit @draft, it => it.moves.truncate(count))
 }
 
 pub fn undo() {
-  motion.stop()
+  settle()
   @history.undo(edit @draft)
 }
 
 pub fn redo() {
-  motion.stop()
+  settle()
   @history.redo(edit @draft)
+}
+
+pub fn ask_for_hint() {
+  if @verdict == :unfinished { @hint = hints.for_draft(@puzzle, @draft) }
+}
+
+// Clears away whatever was showing about the page as it was.
+fn settle() {
+  motion.stop()
+  @hint = none
 }

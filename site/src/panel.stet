@@ -27,9 +27,27 @@ view Standing(puzzle: Puzzle) {
 
   <div role="status">
     match desk.verdict {
-      :unfinished => <div class="slip"><p>{wording.advice(desk.sheet)}</p></div>
+      :unfinished => <Advice/>
       :blotted => {}
       :finished => <Finished moves={desk.draft.moves.size} par={puzzle.par()}/>
+    }
+  </div>
+}
+
+view Advice() {
+  <div class="slip">
+    match desk.hint {
+      none => <p>{wording.advice(desk.sheet)}</p>
+      some(:play(move)) => {
+        <p>"The scribe yawns, and points."</p>
+        <p><strong>"{wording.move_label(move)}."</strong></p>
+      }
+      some(:go_back(kept)) => {
+        <p>"The scribe sees no way to make par from here."</p>
+        <button class="small" on.click={desk.rewind(kept)}>
+          "Take back {(desk.draft.moves.size - kept).with_noun("move", "moves")}"
+        </button>
+      }
     }
   </div>
 }
@@ -56,6 +74,9 @@ view Controls() {
     </button>
     <button disabled={desk.draft.moves.is_empty()} on.click={desk.rewind(0)}>
       <Icon name={icons.rotate_ccw}/>"Restart"
+    </button>
+    <button disabled={desk.verdict != :unfinished} on.click={desk.ask_for_hint()}>
+      <Icon name={icons.feather}/>"Hint"
     </button>
   </div>
 }

@@ -74,3 +74,23 @@ test "the advice says when nothing is left to print" {
   play(tab, "x3")
   expect tab.has_text(role(:status), "All the ink is dry")
 }
+
+test "a hint names a move and marks its button, until the page changes" {
+  tab = open_tab("/")
+  tab.click("Hint")
+  expect tab.is_visible("Ink C1.") and tab.name_of(css(".hinted")) == "Ink C1"
+  play(tab, "f4-e5-d6-y3")
+  expect tab.count(css(".hinted")) == 0
+  tab.click("Hint")
+  expect tab.name_of(css(".hinted")) == "Fold between columns C and D"
+  tab.click("Undo")
+  expect tab.count(css(".hinted")) == 0
+}
+
+test "a hint offers to take back just the moves that lost par" {
+  tab = open_tab("/")
+  play(tab, "f4-e5-y3-x3")
+  tab.click("Hint")
+  tab.click("Take back 2 moves")
+  expect tab.texts(css(".track .made")) == ["Ink F4", "Ink E5"]
+}

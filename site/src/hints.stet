@@ -1,0 +1,29 @@
+// The scribe's advice, which leads to a finish in par from wherever the player has got to.
+import ./draft { Draft }
+import ./puzzle { Puzzle }
+import ./sheet { Move }
+import ./solver
+
+// The page doesn't respond while it searches, so a hint gets only this many steps.
+const effort_for_a_hint = 1_000_000
+
+// `go_back` has the number of moves to keep.
+pub type Hint = play(Move) | go_back(Size)
+
+// The puzzle has to be unfinished.
+pub fn for_draft(puzzle: Puzzle, draft: Draft) -> Hint {
+  var effort = effort_for_a_hint
+  for kept in reverse 0..=min(draft.moves.size, puzzle.par() - 1) {
+    move = next_move(puzzle, draft.rewound(kept), edit effort) else continue
+    return if kept == draft.moves.size { :play(move) } else { :go_back(kept) }
+  }
+
+  panic("the solution always starts from a blank page")
+}
+
+fn next_move(puzzle: Puzzle, draft: Draft, edit effort: Int) -> Move? {
+  made = draft.moves.size
+  if draft == puzzle.solution.rewound(made) { return puzzle.solution.moves[made] }
+  outcome = solver.shortest_finish(puzzle, draft.sheet(), puzzle.par() - made, edit effort)
+  if outcome is :found(moves) { moves.first() } else { none }
+}
