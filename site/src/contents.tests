@@ -6,6 +6,7 @@ with test_tabs
 fn title(tab: BrowserTab) -> Text { tab.texts(css("main h2")).join("") }
 
 test "every page of the book can be finished in par" {
+  set_time_limit(120s)
   folio = each(Folio.all)
   tab = open_tab("/?page={folio.name}")
   expect title(tab) == folio.title

@@ -7,6 +7,9 @@ pub view Picture(shown: Scene) {
   var spare = document.create_element("canvas").as<HTMLCanvasElement>()
   var pixels = 1
 
+  // The spare canvas is painted only twice in a fold, and not for every frame.
+  var on_spare: Scene? = none
+
   // The canvas gets one pixel for each of the screen's, so that its lines are sharp.
   fn fit(element: HTMLCanvasElement) {
     @pixels = (F64(element.client_width) * window.device_pixel_ratio).to_int_clamped(1, 2000)
@@ -18,7 +21,13 @@ pub view Picture(shown: Scene) {
     front = @canvas else return
     back = @spare else return
     resize(front, @pixels)
-    resize(back, @pixels)
+    face = shown.folding_face()
+    if face is some(flat) and face != @on_spare {
+      resize(back, @pixels)
+      scene.paint_spare(back, flat)
+    }
+
+    @on_spare = face
     scene.paint(front, back, shown)
   }
 

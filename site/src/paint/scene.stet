@@ -21,23 +21,29 @@ pub data Scene {
 // A move that's being played out, with a `progress` from 0 to 1.
 pub data Motion { before: Sheet, move: Move, progress: F64 }
 
-// `spare` is a canvas that isn't shown, which holds the flat page while it's being folded.
+// What the flat page looks like, if it's being folded. The ink changes while it's shut.
+pub fn Scene.folding_face(self) -> Scene? {
+  motion = try @motion
+  if motion.move is :ink(_) { return none }
+  sheet = if motion.progress < 0.5 { motion.before } else { @sheet }
+  Scene { sheet, pattern: @pattern, creases: @creases }
+}
+
+// Paints the flat page from edge to edge of a canvas that isn't shown, for `paint` to fold.
+pub fn paint_spare(spare: HTMLCanvasElement, face: Scene) {
+  pen = spare.get_context("2d") else return
+  frame(pen, face.sheet.size, paper.margin(face.sheet.size))
+  paint_face(pen, face)
+}
+
 pub fn paint(canvas: HTMLCanvasElement, spare: HTMLCanvasElement, scene: Scene) {
   pen = canvas.get_context("2d") else return
   size = scene.sheet.size
   margin = paper.margin(size)
 
   // The canvas goes past the paper by another margin, as board.css expects.
-  frame(pen, size, border: 2.0 * margin)
+  frame(pen, size, 2.0 * margin)
   if scene.motion is some(motion) and motion.move is :fold(crease) {
-    spare_pen = spare.get_context("2d") else return
-    frame(spare_pen, size, border: margin)
-
-    // The ink changes while the page is shut.
-    paint_face(
-      spare_pen,
-      if motion.progress < 0.5 { Scene { ..scene, sheet: motion.before } } else { scene },
-    )
     flap.paint(pen, spare, size, crease, flap.angle_at(motion.progress))
   } else {
     paper.paint_shadow(pen, -margin, -margin, paper.width(size), paper.width(size))
@@ -47,7 +53,7 @@ pub fn paint(canvas: HTMLCanvasElement, spare: HTMLCanvasElement, scene: Scene) 
 }
 
 // Wipes the canvas, and fits it to the grid with a border around it.
-fn frame(pen: CanvasRenderingContext2D, size: PageSize, border: F64 = 0.0) {
+fn frame(pen: CanvasRenderingContext2D, size: PageSize, border: F64) {
   pen.reset()
   scale = F64(pen.canvas.width) / (F64(size) + 2.0 * border)
   pen.scale(scale, scale)
