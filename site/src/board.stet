@@ -11,7 +11,7 @@ import ./wording
 
 live shown = Scene {
   sheet: desk.sheet,
-  pattern: desk.puzzle.pattern,
+  pattern: desk.puzzle?.pattern,
   creases: desk.draft.creases(),
   motion: motion.current,
   aim: if desk.verdict == :finished { none } else { hand.aim },
@@ -47,7 +47,7 @@ view Spot(square: Square) {
     class="plain spot"
     class.hinted={desk.hint == Hint.play(:ink(square))}
     aria-label={wording.move_label(:ink(square))}
-    aria-description={wording.square_state(desk.sheet, square, desk.puzzle.wants(square))}
+    aria-description={wording.square_state(desk.sheet, square, desk.puzzle?.wants(square))}
     on.pointerenter={hand.enter(:ink(square))}
     on.pointerleave={hand.leave(:ink(square))}
     on.pointerdown={hand.press(square, event)}

@@ -6,7 +6,7 @@ import ./desk
 import ./paint/illumination { Illumination }
 import ./paint/scene { Scene }
 import ./picture { Picture }
-import ./places
+import ./places { Place }
 import ./progress { Progress }
 
 pub view Contents(progress: Progress, on.close) {
@@ -27,8 +27,8 @@ pub view Contents(progress: Progress, on.close) {
       for folio in Folio.all {
         <li>
           <a
-            href={places.address_of(folio)}
-            aria-current={if folio == desk.folio { "page" }}
+            href={Place.folio(folio).address()}
+            aria-current={if desk.place == :folio(folio) { "page" }}
             on.click={on.close()}
           >
             <Picture shown={miniature(folio, progress)}/>

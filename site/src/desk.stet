@@ -2,77 +2,103 @@
 import router
 import storage
 import extra/undo { History }
+import widgets/toasts
 import ./book { Folio }
 import ./draft { Draft }
+import ./grid { PageSize }
 import ./hints { Hint }
 import ./motion
-import ./places
+import ./notation
+import ./places { Place }
 import ./progress { Progress }
-import ./sheet { Move }
+import ./puzzle { Verdict }
+import ./sheet { Freshness, Move }
 
 live saved = storage.slot("before-the-ink-dries", Progress {})
 pub live progress = @saved.value
 
-pub var folio = places.asked_for() else @progress.bookmark()
-pub live puzzle = @folio.puzzle()
-pub var draft = @puzzle.start()
-pub var history = History<Draft>.new()
+// What was last on the blank page, in the notation for drafts.
+live sketch = storage.slot<Text>("before-the-ink-dries-sketch", "")
 
+pub var place = asked_for() else bookmark()
+pub live puzzle = @place.puzzle()
+pub var draft = first_draft()
+pub var history = History<Draft>.new()
 pub var hint: Hint? = none
 
 pub live sheet = @draft.sheet()
-pub live verdict = @puzzle.verdict(@sheet)
+pub live verdict = @puzzle?.verdict(@sheet) else Verdict.unfinished
+
+fn asked_for() -> Place? { places.named(try router.query("page")) }
+
+fn bookmark() -> Place { :folio(@progress.bookmark()) }
+
+fn first_draft() -> Draft {
+  if @puzzle is some(chosen) { return chosen.start() }
+  notation.read(@sketch.value) else Draft { size: 8, fresh: 4 }
+}
 
 task follow_address {
   restart on router.url
 
-  if places.asked_for() is some(asked) {
+  if asked_for() is some(asked) {
     open(asked)
-  } else {
-    router.replace(places.address_of(@progress.bookmark()))
+    return
   }
+
+  if router.query("page") is not none {
+    toasts.show("That link is smudged, so here’s a page from the book instead.", kind: :warning)
+  }
+
+  router.replace(bookmark().address())
 }
 
-fn open(next: Folio) {
-  if next == @folio { return }
-  settle()
-  @folio = next
-  @draft = @puzzle.start()
+fn open(take next: Place) {
+  if next == @place { return }
+  @place = next
+  @draft = first_draft()
   @history.clear()
+  settle()
 }
 
 pub fn play(move: Move) {
   if @verdict == :finished { return }
-  @hint = none
-  motion.show(@sheet, move)
+  before = @sheet
   @history.change(edit @draft, it => it.moves.push(move))
-  if @verdict == :finished { record(@folio, @draft.moves.size) }
+  settle()
+  motion.show(before, move)
+  if @verdict == :finished and @place is :folio(folio) { record(folio, @draft.moves.size) }
 }
 
-fn record(finished: Folio, moves: Int) { @saved.change(it => it.record(finished, moves)) }
+fn record(folio: Folio, moves: Int) { @saved.change(it => it.record(folio, moves)) }
 
 // Takes back all but the first `count` moves. This is a single step, which can itself be undone.
 pub fn rewind(count: Size) {
-  settle()
   @history.change(edit @draft, it => it.moves.truncate(count))
+  settle()
 }
 
 pub fn undo() {
-  settle()
-  @history.undo(edit @draft)
+  if @history.undo(edit @draft) { settle() }
 }
 
 pub fn redo() {
+  if @history.redo(edit @draft) { settle() }
+}
+
+// Replaces the blank page with a clean one.
+pub fn change_paper(size: PageSize, fresh: Freshness) {
+  @history.change(edit @draft, it => it = Draft { size, fresh })
   settle()
-  @history.redo(edit @draft)
 }
 
 pub fn ask_for_hint() {
-  if @verdict == :unfinished { @hint = hints.for_draft(@puzzle, @draft) }
+  if @verdict == :unfinished and @puzzle is some(chosen) { @hint = hints.for_draft(chosen, @draft) }
 }
 
-// Clears away whatever was showing about the page as it was.
+// This follows every change to the draft. It clears away what was showing about the old one.
 fn settle() {
   motion.stop()
   @hint = none
+  if @place is :blank { @sketch.set(notation.write(@draft)) }
 }

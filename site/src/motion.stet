@@ -34,8 +34,8 @@ pub fn stop() {
 live is_ready_for_color = desk.verdict == :finished and @current is none
 var coloring = 0.0
 
-pub live illumination = if @is_ready_for_color {
-  Illumination { is_gilded: desk.puzzle.earns_gold(desk.draft.moves.size), progress: @coloring }
+pub live illumination = if @is_ready_for_color and desk.puzzle is some(puzzle) {
+  Illumination { is_gilded: puzzle.earns_gold(desk.draft.moves.size), progress: @coloring }
 } else {
   none
 }

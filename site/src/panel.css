@@ -61,7 +61,7 @@
 .tally {
   display: flex;
   justify-content: space-between;
-  margin: 1.5rem 0 1rem;
+  margin: 1.5rem 0 0;
   text-align: center;
 }
 
@@ -89,7 +89,7 @@
   justify-content: center;
   gap: 0.3rem;
   max-height: 9rem;
-  margin: 0;
+  margin: 1rem 0 0;
   padding: 0;
   overflow: auto;
   list-style: none;
@@ -129,7 +129,7 @@
   }
 
   .tally {
-    margin: 0.75rem 0 0.5rem;
+    margin: 0.75rem 0 0;
   }
 
   .tally dd {

@@ -1,16 +1,25 @@
 // What stands beside the board: how the page is going, the count of moves, and the controls.
 import icons { Icon }
 import ./desk
-import ./places
+import ./places { Place }
 import ./puzzle { Puzzle }
 import ./sheet { Move }
 import ./wording
+import ./workshop
 
 pub view Panel() {
   <div class="panel">
-    <Standing puzzle={desk.puzzle}/>
-    <Controls/>
-    <Tally puzzle={desk.puzzle}/>
+    if desk.puzzle is some(puzzle) {
+      <Standing puzzle={puzzle}/>
+      <Controls/>
+      <Tally puzzle={puzzle}/>
+      <Track par={puzzle.par()}/>
+    } else {
+      <div class="slip"><workshop.Daring/></div>
+      <Controls/>
+      <workshop.Supplies/>
+      <Track par={desk.draft.moves.size}/>
+    }
   </div>
 }
 
@@ -56,10 +65,12 @@ view Finished(moves: Int, par: Int) {
   <div class="slip finished">
     <p><strong>"Finished in {moves.with_noun("move", "moves")}."</strong></p>
     <p>{wording.praise(moves, par)}</p>
-    if desk.folio.next() is some(next) {
-      <a class="button primary small" href={places.address_of(next)}>
+    if desk.place is :folio(folio) and folio.next() is some(next) {
+      <a class="button primary small" href={Place.folio(next).address()}>
         "Turn the page" <Icon name={icons.arrow_right}/>
       </a>
+    } else {
+      <a class="button primary small" href={Place.blank.address()}>"Make one of your own"</a>
     }
   </div>
 }
@@ -75,9 +86,11 @@ view Controls() {
     <button disabled={desk.draft.moves.is_empty()} on.click={desk.rewind(0)}>
       <Icon name={icons.rotate_ccw}/>"Restart"
     </button>
-    <button disabled={desk.verdict != :unfinished} on.click={desk.ask_for_hint()}>
-      <Icon name={icons.feather}/>"Hint"
-    </button>
+    if desk.puzzle is not none {
+      <button disabled={desk.verdict != :unfinished} on.click={desk.ask_for_hint()}>
+        <Icon name={icons.feather}/>"Hint"
+      </button>
+    }
   </div>
 }
 
@@ -88,11 +101,15 @@ view Tally(puzzle: Puzzle) {
     <div><dt>"To fill"</dt><dd>{puzzle.gaps(desk.sheet).size}</dd></div>
     <div><dt>"Dries in"</dt><dd>{desk.draft.fresh}</dd></div>
   </dl>
+}
+
+// A token for each move, and an empty place for each that's left before par.
+view Track(par: Int) {
   <ol class="track" aria-label="Moves made">
     for at, move in desk.draft.moves key at {
-      <li class="made" class.late={at >= puzzle.par()}><Token move={move}/></li>
+      <li class="made" class.late={at >= par}><Token move={move}/></li>
     }
-    for at in desk.draft.moves.size..puzzle.par() { <li aria-hidden="true"></li> }
+    for at in desk.draft.moves.size..par { <li aria-hidden="true"></li> }
   </ol>
 }
 

@@ -1,7 +1,68 @@
-// The addresses of the game's pages. They differ only in the query, so any host can serve them.
-import router
+// The kinds of page, and their addresses. Those differ only in the query, so any host can serve
+// them.
 import ./book { Folio }
+import ./draft { Draft }
+import ./notation
+import ./puzzle { Puzzle }
 
-pub fn address_of(folio: Folio) -> Href { "?page={folio.name}" }
+// A dare is a pattern that someone made on the blank page, and sent as a link.
+pub type Place = folio(Folio) | dare(Puzzle) | blank
 
-pub fn asked_for() -> Folio? { Folio.from_name(try router.query("page")) }
+// This is enough to ink every square of the largest page, and keeps a link from stalling the game.
+pub const most_dare_moves = 200
+
+pub fn Place.puzzle(self) -> Puzzle? {
+  match self {
+    :folio(folio) => folio.puzzle()
+    :dare(puzzle) => puzzle
+    :blank => none
+  }
+}
+
+pub fn Place.address(self) -> Href { "?page={@name_in_address()}" }
+
+fn Place.name_in_address(self) -> Text {
+  match self {
+    :folio(folio) => folio.name
+    :dare(puzzle) => notation.write(puzzle.solution)
+    :blank => "blank"
+  }
+}
+
+pub fn named(name: Str) -> Place? {
+  if name == "blank" { return :blank }
+  if Folio.from_name(name) is some(folio) { return :folio(folio) }
+  dare_from(try notation.read(name))
+}
+
+// Returns none if the draft has no ink, or too many moves.
+pub fn dare_from(draft: Draft) -> Place? {
+  if draft.moves.size > most_dare_moves { return none }
+  puzzle = Puzzle(draft)
+  if puzzle.par() == 0 { none } else { :dare(puzzle) }
+}
+
+pub fn Place.eyebrow(self) -> Text {
+  match self {
+    :folio(folio) => "Page {folio.number()} of {Folio.all.size}"
+    :dare(_) => "From another scribe"
+    :blank => "Your own ornament"
+  }
+}
+
+pub fn Place.title(self) -> Str {
+  match self {
+    :folio(folio) => folio.title
+    :dare(_) => "A Dare"
+    :blank => "Blank Page"
+  }
+}
+
+pub fn Place.note(self) -> Text {
+  match self {
+    :folio(folio) => book.margin_note(folio)
+    :dare(puzzle) =>
+      "Somebody made this in {puzzle.par().with_noun("move", "moves")}, and doubts that you can."
+    :blank => "No pattern, and no abbot. Make what you like, and then dare a friend to match it."
+  }
+}

@@ -26,10 +26,11 @@ fn sides(crease: Crease) -> Text {
   }
 }
 
-// What the canvas shows in a square, for someone who can't see it.
-pub fn square_state(paper: Sheet, square: Square, is_wanted: Bool) -> Text {
-  wetness = paper.mark(square) else return if is_wanted { "needs ink" } else { "blank" }
-  kind = if is_wanted { "ink" } else { "blot" }
+// What the canvas shows in a square, for someone who can't see it. `is_wanted` is none if the page
+// has no pattern.
+pub fn square_state(paper: Sheet, square: Square, is_wanted: Bool?) -> Text {
+  wetness = paper.mark(square) else return if is_wanted == true { "needs ink" } else { "blank" }
+  kind = if is_wanted == false { "blot" } else { "ink" }
   if wetness == 0 { "dry {kind}" } else { "{kind}, wet for {wetness}" }
 }
 

@@ -5,13 +5,15 @@ import ../sheet { Move, Sheet }
 import ./marks
 import ./paper
 
-pub fn paint(pen: CanvasRenderingContext2D, now: Sheet, pattern: Sheet, move: Move) {
+pub fn paint(pen: CanvasRenderingContext2D, now: Sheet, pattern: Sheet?, move: Move) {
   if move is :fold(crease) { paint_crease(pen, crease, now.size) }
-  for square in now.after(move).inked_squares() {
+  next = now.after(move)
+  ornament = pattern else next
+  for square in next.inked_squares() {
     if now.has_ink(square) { continue }
     marks.at_square(pen, square, () => {
-      if pattern.has_ink(square) {
-        marks.trace(pen, marks.shape_in(pattern, square))
+      if ornament.has_ink(square) {
+        marks.trace(pen, marks.shape_in(ornament, square))
         pen.fill_style = "rgb(45 85 185 / 0.45)"
         pen.fill()
       } else {

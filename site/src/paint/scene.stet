@@ -8,10 +8,10 @@ import ./marks
 import ./paper
 import ./preview
 
-// All that's needed to paint one frame.
+// All that's needed to paint one frame. With no pattern, ink is welcome anywhere.
 pub data Scene {
   sheet: Sheet,
-  pattern: Sheet,
+  pattern: Sheet?,
   creases: List<Crease> = [],
   motion: Motion? = none,
   aim: Move? = none,
@@ -77,9 +77,10 @@ fn paint_face(pen: CanvasRenderingContext2D, scene: Scene) {
 }
 
 fn paint_square(pen: CanvasRenderingContext2D, scene: Scene, square: Square) {
-  shape = marks.shape_in(scene.pattern, square)
-  is_wanted = scene.pattern.has_ink(square)
-  if is_wanted { marks.paint_outline(pen, shape) }
+  ornament = scene.pattern else scene.sheet
+  shape = marks.shape_in(ornament, square)
+  is_wanted = ornament.has_ink(square)
+  if is_wanted and scene.pattern is not none { marks.paint_outline(pen, shape) }
   wetness = scene.sheet.mark(square) else return
 
   // A fresh drop spreads out from the quill.

@@ -1,0 +1,52 @@
+import test_tabs { css, open_tab, role, wait }
+import ./player { painted, play, state_of, tally }
+
+with test_tabs
+
+test "a dare gives a friend the same pattern, and its maker's moves as par" {
+  tab = open_tab("/")
+  tab.click("Blank page")
+  tab.type("Paper", "4 by 4")
+  tab.type("Ink dries in", "2 moves")
+  expect not tab.is_visible("Copy a dare")
+  play(tab, "a1-d1-b2-y2-y2")
+  expect tab.count(role(:alert)) == 0 and state_of(tab, "B3") == "dry ink"
+  tab.click("Copy a dare")
+  wait(100ms)
+  link = tab.copied() else ""
+  expect link.starts_with("http") and link.ends_with("/?page=4-2-a1-d1-b2-y2")
+
+  friend = open_tab("/?page=4-2-a1-d1-b2-y2", browser: "friend")
+  wait(100ms)
+  expect tally(friend) == "0 4 5 2" and painted(friend, 4) == "o..o .o.. .o.. ...o"
+  play(friend, "a1-d4-b3-y2")
+  expect friend.is_visible("Finished in 4 moves.")
+}
+
+test "a dare's par can be beaten" {
+  tab = open_tab("/?page=4-3-a1-d1-a4-d4")
+  play(tab, "a1-x2-y2")
+  expect tab.is_visible("That beats par by 1. Laziness of the highest order!")
+  tab.click("The book")
+  expect tab.is_visible("0 of 18 finished, 0 in gold")
+}
+
+test "the blank page outlasts a change of paper, a visit elsewhere and a reload" {
+  tab = open_tab("/?page=blank")
+  play(tab, "h8-x4")
+  tab.type("Paper", "4 by 4")
+  expect tab.count(css(".spot")) == 16 and tab.count(css(".track .made")) == 0
+  tab.click("Undo")
+  expect tab.value("Paper") == "8"
+  tab.click("Try it yourself")
+  expect tally(tab) == "0 2 2 4"
+  tab.back()
+  tab.reload()
+  expect state_of(tab, "A8") == "ink, wet for 3"
+}
+
+test "a damaged dare says so, and opens the book" {
+  tab = open_tab("/?page={each("4-3-e1", "4-3", "4-3-x2", "4-3" + "-a1".repeat(201))}")
+  expect tab.is_visible("That link is smudged, so here’s a page from the book instead.")
+  expect tab.texts(css("main h2")) == ["Laurel Wreath"]
+}
