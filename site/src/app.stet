@@ -1,37 +1,71 @@
 // Before the Ink Dries: a puzzle in which folding the page copies every mark that's still wet.
 import icons { Icon }
+import widgets/shortcuts
 import widgets/toasts
 import ./board { Board }
 import ./contents { Contents }
 import ./desk
+import ./hand
+import ./keys
 import ./panel { Panel }
 import ./places { Place }
+import ./rules { Rules }
+
+type Overlay = contents | rules
+
+var overlay: Overlay? = none
+
+fn run(chosen: keys.Action) {
+  match chosen {
+    :undo => desk.undo()
+    :redo => desk.redo()
+    :restart => desk.rewind(0)
+    :hint => desk.ask_for_hint()
+    :book => @overlay = :contents
+    :rules => @overlay = :rules
+  }
+}
 
 view Page() {
-  var shows_contents = false
+  var listener = shortcuts.Listener()
 
-  <div class="desk dark">
-    <header>
-      <h1>"Before the Ink Dries"</h1>
-      <nav>
-        <button class="ghost" aria-label="The book" on.click={@shows_contents = true}>
-          <Icon name={icons.book_open}/><span class="wide-only">"The book"</span>
-        </button>
-        <a class="button ghost" aria-label="Blank page" href={Place.blank.address()}>
-          <Icon name={icons.pen_tool}/><span class="wide-only">"Blank page"</span>
-        </a>
-      </nav>
-    </header>
+  <div
+    class="desk dark"
+    on.keydown={
+      if event.key == "Escape" { hand.cancel() }
+      if @listener.press(event, keys.commands) is some(chosen) { run(chosen) }
+    }
+  >
+    <Masthead/>
     <main>
       <Heading place={desk.place}/>
       <div class="stage"><Board/></div>
       <Panel/>
     </main>
     <toasts.ToastList/>
-    if @shows_contents {
-      <Contents progress={desk.progress} on.close={@shows_contents = false}/>
+    match @overlay {
+      some(:contents) => <Contents progress={desk.progress} on.close={@overlay = none}/>
+      some(:rules) => <Rules on.close={@overlay = none}/>
+      none => {}
     }
   </div>
+}
+
+view Masthead() {
+  <header>
+    <h1>"Before the Ink Dries"</h1>
+    <nav>
+      <button class="ghost" aria-label="The book" on.click={run(:book)}>
+        <Icon name={icons.book_open}/><span class="wide-only">"The book"</span>
+      </button>
+      <a class="button ghost" aria-label="Blank page" href={Place.blank.address()}>
+        <Icon name={icons.pen_tool}/><span class="wide-only">"Blank page"</span>
+      </a>
+      <button class="ghost" aria-label="How to play" on.click={run(:rules)}>
+        <Icon name={icons.scroll_text}/><span class="wide-only">"How to play"</span>
+      </button>
+    </nav>
+  </header>
 }
 
 view Heading(place: Place) {

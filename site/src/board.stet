@@ -4,6 +4,7 @@ import ./desk
 import ./grid { Crease, Square }
 import ./hand
 import ./hints { Hint }
+import ./keys
 import ./motion
 import ./paint/scene { Scene }
 import ./picture { Picture }
@@ -44,6 +45,8 @@ pub view Board() {
 
 view Spot(square: Square) {
   <button
+    id={keys.id_of(square)}
+    tabindex={if square == keys.cursor { 0 } else { -1 }}
     class="plain spot"
     class.hinted={desk.hint == Hint.play(:ink(square))}
     aria-label={wording.move_label(:ink(square))}
@@ -53,6 +56,8 @@ view Spot(square: Square) {
     on.pointerdown={hand.press(square, event)}
     // With this handler, the square keeps hearing the pointer after it has been dragged away.
     on.pointermove={}
+    on.focus={keys.note_focus(square)}
+    on.keydown={keys.press_on(square, event)}
     on.click={hand.click(square, event)}
   ></button>
 }

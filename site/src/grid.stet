@@ -17,6 +17,10 @@ pub data Crease { direction: Direction, line: Line }
 
 pub fn Square.fits(self, size: PageSize) -> Bool { @column < size and @row < size }
 
+pub fn Square.shifted(self, across: Int, down: Int) -> Square? {
+  Square { column: try Position.of(@column + across), row: try Position.of(@row + down) }
+}
+
 pub fn Crease.fits(self, size: PageSize) -> Bool { @line < size }
 
 // Two squares touch in a fold if they're straight across the crease from each other, and the crease

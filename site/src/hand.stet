@@ -30,7 +30,7 @@ pub fn play(move: Move) {
 }
 
 pub fn press(square: Square, event: PointerEvent) {
-  if event.button != 0 or @drag is not none { return }
+  if event.button != 0 or event.ctrl { return }
   @drag = Drag { pointer: event.id, from: square }
   @has_dragged = false
 }
@@ -61,6 +61,13 @@ pub fn cancel() {
 // A click that comes from the keyboard has a count of 0.
 pub fn click(square: Square, event: PointerEvent) {
   if event.click_count == 0 or not @has_dragged { play(:ink(square)) }
+}
+
+// Back or a shortcut can change the page in the middle of a drag.
+task cancel_on_change {
+  restart on desk.place, desk.draft
+
+  cancel()
 }
 
 // A button that's let go in another window is never reported.

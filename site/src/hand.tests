@@ -57,3 +57,15 @@ test "a finger inks and folds, but not if the browser interrupts it" {
   tab.finger_up()
   expect moves(tab) == ["Ink B2", "Fold between rows 3 and 4"]
 }
+
+test "a drag is called off by Escape, or by a change to the page" {
+  tab = open_tab("/")
+  tab.click("Ink C1")
+  point_at_square(tab, 1.0, 1.0)
+  tab.pointer_down()
+  point_at_square(tab, 4.0, 1.0)
+  (key, left) = each(("escape", 1), ("r", 0))
+  tab.press(key)
+  tab.pointer_up()
+  expect moves(tab).size == left
+}

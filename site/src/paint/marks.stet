@@ -1,7 +1,7 @@
 // What a square can hold. Each of these paints one square whose center is at the origin.
 import browser
 import math { tau }
-import ../grid { Position, Square }
+import ../grid { Square }
 import ../sheet { Freshness, Sheet, Wetness }
 import ./paper
 
@@ -22,17 +22,9 @@ pub fn shape_in(ornament: Sheet, square: Square) -> Shape {
 }
 
 fn corner(ornament: Sheet, square: Square, across: Int, down: Int) -> F64 {
-  (x, y) = (square.column + across, square.row + down)
-  is_met = has_ink(ornament, x, square.row)
-    or has_ink(ornament, square.column, y)
-    or has_ink(ornament, x, y)
+  neighbors = [square.shifted(across, 0), square.shifted(0, down), square.shifted(across, down)]
+  is_met = neighbors.any(neighbor => neighbor is some(it) and ornament.has_ink(it))
   if is_met { 0.03 } else { 0.72 }
-}
-
-fn has_ink(ornament: Sheet, x: Int, y: Int) -> Bool {
-  column = Position.of(x) else return false
-  row = Position.of(y) else return false
-  ornament.has_ink(Square { column, row })
 }
 
 pub fn trace(pen: CanvasRenderingContext2D, shape: Shape) {
