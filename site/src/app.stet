@@ -10,6 +10,7 @@ import ./keys
 import ./panel { Panel }
 import ./places { Place }
 import ./rules { Rules }
+import ./sound
 
 type Overlay = contents | rules
 
@@ -63,6 +64,13 @@ view Masthead() {
       </a>
       <button class="ghost" aria-label="How to play" on.click={run(:rules)}>
         <Icon name={icons.scroll_text}/><span class="wide-only">"How to play"</span>
+      </button>
+      <button
+        class="ghost"
+        aria-label={if sound.is_on { "Mute" } else { "Unmute" }}
+        on.click={sound.toggle()}
+      >
+        <Icon name={if sound.is_on { icons.volume_2 } else { icons.volume_x }}/>
       </button>
     </nav>
   </header>

@@ -13,6 +13,7 @@ import ./places { Place }
 import ./progress { Progress }
 import ./puzzle { Verdict }
 import ./sheet { Freshness, Move }
+import ./sound
 
 live saved = storage.slot("before-the-ink-dries", Progress {})
 pub live progress = @saved.value
@@ -63,11 +64,12 @@ fn open(take next: Place) {
 
 pub fn play(move: Move) {
   if @verdict == :finished { return }
-  before = @sheet
+  (before, verdict_before) = (@sheet, @verdict)
   @history.change(edit @draft, it => it.moves.push(move))
   settle()
   motion.show(before, move)
   if @verdict == :finished and @place is :folio(folio) { record(folio, @draft.moves.size) }
+  sound.play(move, if @verdict == verdict_before { none } else { @verdict })
 }
 
 fn record(folio: Folio, moves: Int) { @saved.change(it => it.record(folio, moves)) }
