@@ -78,8 +78,8 @@ main {
   grid-template:
     "stage heading" auto
     "stage panel" 1fr
-    / clamp(20rem, min(100dvh - 6rem, 100vw - 29rem), 56rem) 22rem;
-  gap: 1.25rem 3rem;
+    / clamp(17rem, min(100dvh - 6rem, 62vw - 4rem), 56rem) min(22rem, 38vw);
+  gap: 1.25rem min(3rem, 3vw);
   place-self: center;
   padding-bottom: 2rem;
 }
@@ -99,6 +99,11 @@ main > hgroup {
   text-transform: uppercase;
 }
 
+/* This repeats the tally, for a screen on which that's out of sight. */
+.eyebrow .count {
+  display: none;
+}
+
 main h2 {
   margin: 0.1rem 0 0.4rem;
   font-size: 2.4rem;
@@ -112,7 +117,7 @@ main h2 {
   font-style: italic;
 }
 
-@media (max-width: 800px) {
+@media (max-width: 600px), (orientation: portrait) {
   .desk > header {
     min-height: 3rem;
     padding: 0 0.75rem;
@@ -120,10 +125,22 @@ main h2 {
 
   h1 {
     font-size: 1.1rem;
+    line-height: 1;
+  }
+
+  .desk > header nav > * {
+    padding-inline: 0.55rem;
+  }
+
+  .eyebrow .count {
+    display: inline;
+    float: inline-end;
+    color: #f1e5cc;
+    letter-spacing: 0.04em;
   }
 
   main {
-    grid-template: "heading" auto "stage" auto "panel" auto / min(100vw - 1.5rem, 34rem);
+    grid-template: "heading" auto "stage" auto "panel" auto / min(100vw - 1.5rem, max(100dvh - 24rem, 24rem));
     gap: 0.75rem;
     align-self: start;
   }
@@ -136,5 +153,24 @@ main h2 {
   .note {
     font-size: 0.95rem;
     line-height: 1.3;
+  }
+}
+
+/* On a phone that's on its side, the warning needs the room more than the scribe's note does. */
+@media (max-height: 480px) and (orientation: landscape) {
+  .desk > header {
+    min-height: 3rem;
+  }
+
+  main {
+    row-gap: 0.25rem;
+  }
+
+  main h2 {
+    font-size: 1.4rem;
+  }
+
+  .note {
+    display: none;
   }
 }

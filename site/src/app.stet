@@ -79,7 +79,14 @@ view Masthead() {
 view Heading(place: Place) {
   <title>"{place.title()} · Before the Ink Dries"</title>
   <hgroup>
-    <p class="eyebrow">{place.eyebrow()}</p>
+    <p class="eyebrow">
+      <span>{place.eyebrow()}</span>
+      if desk.puzzle is some(puzzle) {
+        <span class="count">
+          "{desk.draft.moves.size.with_noun("move", "moves")}, par {puzzle.par()}"
+        </span>
+      }
+    </p>
     <h2>{place.title()}</h2>
     <p class="note">{place.note()}</p>
   </hgroup>

@@ -27,7 +27,7 @@ pub table Folio | title: Str        | solution: Str {
 pub table margin_note(folio: Folio) -> Str {
   :wreath    => "Twelve leaves, and supper is in five moves. I shall ink one corner’s three, and let the page do the rest."
   :garden    => "Any line will fold, not only the middle one. What hangs over the edge prints nowhere."
-  :beetle    => "He needs four legs but only one head. If the head goes down first, it will be dry in time."
+  :beetle    => "Four legs will do, and only one head. If the head goes down first, it will be dry in time."
   :vines     => "A copy is only as wet as its source. The first mark down is the first to stop printing."
   :tulip     => "Some marks must stay single. Those can wait until the folding is done."
   :rings     => "The cellarer has watered the ink, and it stays wet for five moves. I call it a gift."

@@ -23,6 +23,10 @@
   margin: 0;
 }
 
+.slip :is(button, a) {
+  margin-top: 0.2rem;
+}
+
 .slip strong {
   font-size: 1.1rem;
 }
@@ -117,7 +121,7 @@
   color: #f1e5cc;
 }
 
-@media (max-width: 800px) {
+@media (max-width: 600px), (orientation: portrait) {
   .slip {
     min-height: 6.5rem;
     padding-block: 0.3rem;

@@ -45,7 +45,7 @@ pub fn dare_from(draft: Draft) -> Place? {
 pub fn Place.eyebrow(self) -> Text {
   match self {
     :folio(folio) => "Page {folio.number()} of {Folio.all.size}"
-    :dare(_) => "From another scribe"
+    :dare(_) => "A loose leaf"
     :blank => "Your own ornament"
   }
 }
