@@ -10,7 +10,7 @@
   background: #1b120c;
 }
 
-/* The desk is dark wood, lit by a candle that's just out of sight. */
+/* The desk is dark wood, with a pool of light on the page. */
 .desk {
   display: grid;
   grid-template-rows: auto 1fr;

@@ -1,5 +1,6 @@
 // What stands beside the board: how the page is going, the count of moves, and the controls.
 import icons { Icon }
+import ./candle { Candle }
 import ./desk
 import ./places { Place }
 import ./puzzle { Puzzle }
@@ -14,6 +15,7 @@ pub view Panel() {
       <Controls/>
       <Tally puzzle={puzzle}/>
       <Track par={puzzle.par()}/>
+      <Candle moves={desk.draft.moves.size} par={puzzle.par()}/>
     } else {
       <div class="slip"><workshop.Daring/></div>
       <Controls/>

@@ -94,3 +94,14 @@ test "a hint offers to take back just the moves that lost par" {
   tab.click("Take back 2 moves")
   expect tab.texts(css(".track .made")) == ["Ink F4", "Ink E5"]
 }
+
+test "the candle burns down with each move, and goes out after par" {
+  tab = open_tab("/")
+  tab.resize(1366, 800)
+  play(tab, "c1-c1")
+  expect (tab.attribute(css(".candle"), "style") else "").contains("0.6")
+  play(tab, "c1-c1-c1")
+  expect tab.count(css(".candle.out")) == 0
+  play(tab, "c1")
+  expect tab.count(css(".candle.out")) == 1
+}
