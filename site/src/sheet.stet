@@ -47,10 +47,17 @@ pub fn Sheet.inked_squares(self) -> List<Square> {
 
 pub fn Sheet.after(self, move: Move) -> Sheet {
   claim result.size == @size and result.fresh == @fresh
+  claim if move is :ink(square) { identical(result, @inked(square)) }
+  claim if move is :fold(crease) { identical(result, @folded(crease)) }
 
   // No move removes ink.
   claim every square: Square {
     if @has_ink(square) { result.has_ink(square) }
+  }
+
+  // Once a page has dried, no fold can spoil it.
+  claim if move is :fold(_) and every square: Square { @wetness(square) == 0 } {
+    every square: Square { result.has_ink(square) == @has_ink(square) }
   }
 
   match move {
