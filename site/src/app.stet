@@ -1,5 +1,6 @@
 // Before the Ink Dries: a puzzle in which folding the page copies every mark that's still wet.
 import icons { Icon }
+import site
 import widgets/shortcuts
 import widgets/toasts
 import ./board { Board }
@@ -11,6 +12,9 @@ import ./panel { Panel }
 import ./places { Place }
 import ./rules { Rules }
 import ./sound
+
+// With this, the release can be served from any folder.
+const config = site.Config { base: "./" }
 
 type Overlay = contents | rules
 
