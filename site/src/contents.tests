@@ -1,4 +1,4 @@
-import test_tabs { BrowserTab, css, open_blank_tab, open_tab, wait }
+import test_tabs { BrowserTab, TestColor, css, open_tab, wait }
 import ./player { play, tally }
 
 with test_tabs
@@ -55,4 +55,21 @@ test "an unknown address or damaged scores lead to the first page" {
   tab.store(:local, "before-the-ink-dries", "[not scores")
   tab.visit("/?page=nowhere")
   expect title(tab) == "Laurel Wreath"
+}
+
+// The color of a square in a miniature of a page that's 6 squares wide, with 1.2 more on each side.
+fn miniature_color(tab: BrowserTab, folio: Folio, column: F64, row: F64) -> TestColor {
+  canvas = css("dialog li:nth-child({folio.number()}) canvas")
+  side = tab.bounding_box(canvas).width / 8.4
+  tab.color_at(canvas, (column + 1.95) * side, (row + 1.45) * side)
+}
+
+test "the book shows a finished ornament in color, and the others in outline" {
+  tab = open_tab("/")
+  tab.set_frame_rate(4)
+  play(tab, "c1-b2-a3-x3-y3")
+  tab.click("The book")
+  wait(1s)
+  expect miniature_color(tab, :wreath, 1.0, 1.0).r < 120
+  expect miniature_color(tab, :beetle, 1.0, 1.0).r > 180
 }

@@ -55,3 +55,12 @@ test "a finished page is colored in, with gold only at par, until it's undone" {
   wait(200ms)
   expect painted(tab, 6) == "..ww.. .w..w. w....w o....o .o..o. ..oo.."
 }
+
+test "a print isn't there as the page closes, and is as it opens" {
+  tab = open_tab("/")
+  play(tab, "b2-x3")
+  wait(100ms)
+  expect color_at(tab, 6, 4.73, 1.6).r > 200
+  wait(700ms)
+  expect color_at(tab, 6, 4.73, 1.6).r < 100
+}
