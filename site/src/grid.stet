@@ -52,6 +52,10 @@ pub fn squares(size: PageSize) -> List<Square> {
 
   var found = List<Square>()
   for row in 0..size {
+    invariant every square: Square {
+      found.has(square) == (square.row < row and square.column < size)
+    }
+
     for column in 0..size { found.push(Square { column, row }) }
   }
 
