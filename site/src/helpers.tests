@@ -1,5 +1,7 @@
 // Shorthand that the tests of the rules share.
+import ./draft { Draft }
 import ./grid { Crease, Line, Position, Square }
+import ./notation
 import ./sheet { Move, Sheet }
 
 pub fn ink(column: Position, row: Position) -> Move { :ink(Square { column, row }) }
@@ -7,6 +9,8 @@ pub fn ink(column: Position, row: Position) -> Move { :ink(Square { column, row 
 pub fn fold_x(line: Line) -> Move { :fold(Crease { direction: :vertical, line }) }
 
 pub fn fold_y(line: Line) -> Move { :fold(Crease { direction: :horizontal, line }) }
+
+pub fn written(text: Str) -> Draft { notation.read(text) else panic("the draft is misspelled") }
 
 // The rows of a sheet, with a dot for a blank square and a digit for a mark's wetness.
 pub fn picture(paper: Sheet) -> Text {

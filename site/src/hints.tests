@@ -1,5 +1,5 @@
 import ./book { Folio }
-import ./helpers { fold_x, fold_y, ink }
+import ./helpers { fold_x, fold_y, ink, written }
 
 fn wreath_hint(take moves: List<Move>) -> Hint {
   puzzle = Folio.wreath.puzzle()
@@ -39,4 +39,8 @@ test "after any moves at all, the hints finish in par" (folio: Folio, kept: u8, 
   var draft = puzzle.solution.rewound(Int(kept) % puzzle.par())
   draft.moves.extend(moves.filter(move => move.fits(draft.size)))
   if puzzle.verdict(draft.sheet()) != :finished { expect_hints_to_finish(puzzle, draft) }
+}
+
+test "the hints finish a dare on which some ink has to be left to dry" {
+  expect_hints_to_finish(Puzzle(written("7-5-b7-c5-x1-x5-b2-g7-y4")), written("7-5-b7-c5-x1-b7"))
 }

@@ -144,7 +144,12 @@ fn Spread.folded(self, crease: Crease, pattern: Sheet) -> Spread? {
 
 // Some drop has to reach the first gap, so this tries each that can.
 fn Search.cover(edit self, gaps: [Square], drops: [Drop]) -> Bool {
-  gap = gaps.first() else return true
+  gap = gaps.first() else {
+    // Any drops that are left only pass the time, but they still have to go where they won't blot.
+    for drop in drops { @place(drop, drop.spreads[0]) }
+    return true
+  }
+
   for at, drop in drops {
     others = drops[..at] + drops[at + 1..]
     room = others.sum(other => other.widest)
@@ -152,10 +157,14 @@ fn Search.cover(edit self, gaps: [Square], drops: [Drop]) -> Bool {
       if not spread.squares.has(gap) { continue }
       @effort -= 1
       left = gaps.filter(square => not spread.squares.has(square))
-      if drop.turn is some(turn) { @plan[turn] = :ink(spread.squares[0]) }
+      @place(drop, spread)
       if @effort > 0 and left.size <= room and @cover(left, others) { return true }
     }
   }
 
   false
+}
+
+fn Search.place(edit self, drop: Drop, spread: Spread) {
+  if drop.turn is some(turn) { @plan[turn] = :ink(spread.squares[0]) }
 }
