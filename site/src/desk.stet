@@ -95,7 +95,7 @@ pub fn change_paper(size: PageSize, fresh: Freshness) {
 }
 
 pub fn ask_for_hint() {
-  if @verdict == :unfinished and @puzzle is some(chosen) { @hint = hints.for_draft(chosen, @draft) }
+  if @verdict == :unfinished { @hint = hints.for_draft(@place, @draft) }
 }
 
 // This follows every change to the draft. It clears away what was showing about the old one.

@@ -1,24 +1,27 @@
 import ./book { Folio }
+import ./grid { Crease, Direction, PageSize, Square }
 import ./helpers { fold_x, fold_y, ink, written }
 
-fn wreath_hint(take moves: List<Move>) -> Hint {
-  puzzle = Folio.wreath.puzzle()
-  for_draft(puzzle, Draft { ..puzzle.start(), moves })
+fn wreath_hint(take moves: List<Move>) -> Hint? {
+  for_draft(:folio(:wreath), Draft { ..Folio.wreath.puzzle().start(), moves })
 }
 
-expect wreath_hint([]) == :play(ink(2, 0))
+expect wreath_hint([]) == Hint.play(ink(2, 0))
 
 // This isn't the scribe's own corner, but it does as well.
-expect wreath_hint([ink(5, 3), ink(4, 4), ink(3, 5), fold_y(3)]) == :play(fold_x(3))
+expect wreath_hint([ink(5, 3), ink(4, 4), ink(3, 5), fold_y(3)]) == Hint.play(fold_x(3))
 
 // The fold came too early, and the last move is a blot.
-expect wreath_hint([ink(5, 3), ink(4, 4), fold_y(3), ink(0, 0)]) == :go_back(2)
+expect wreath_hint([ink(5, 3), ink(4, 4), fold_y(3), ink(0, 0)]) == Hint.go_back(2)
 
-fn expect_hints_to_finish(puzzle: Puzzle, take start: Draft) {
+fn dare(solution: Str) -> Place { :dare(Puzzle(written(solution))) }
+
+fn expect_hints_to_finish(place: Place, take start: Draft) {
+  puzzle = place.puzzle() else panic("the blank page has no hints")
   var draft = start
-  if for_draft(puzzle, draft) is :go_back(kept) { draft = draft.rewound(kept) }
+  if for_draft(place, draft) is some(:go_back(kept)) { draft = draft.rewound(kept) }
   while puzzle.verdict(draft.sheet()) != :finished {
-    :play(move) = for_draft(puzzle, draft) else panic("the hints turned back on themselves")
+    some(:play(move)) = for_draft(place, draft) else panic("the hints turned back on themselves")
     draft.moves.push(move)
   }
 
@@ -27,9 +30,10 @@ fn expect_hints_to_finish(puzzle: Puzzle, take start: Draft) {
 
 test "from any first square of any page, the hints finish in par" {
   set_time_limit(120s)
-  puzzle = each(Folio.all).puzzle()
+  folio = each(Folio.all)
+  puzzle = folio.puzzle()
   for square in puzzle.pattern.inked_squares() {
-    expect_hints_to_finish(puzzle, Draft { ..puzzle.start(), moves: [:ink(square)] })
+    expect_hints_to_finish(:folio(folio), Draft { ..puzzle.start(), moves: [:ink(square)] })
   }
 }
 
@@ -38,9 +42,50 @@ test "after any moves at all, the hints finish in par" (folio: Folio, kept: u8, 
   puzzle = folio.puzzle()
   var draft = puzzle.solution.rewound(Int(kept) % puzzle.par())
   draft.moves.extend(moves.filter(move => move.fits(draft.size)))
-  if puzzle.verdict(draft.sheet()) != :finished { expect_hints_to_finish(puzzle, draft) }
+  if puzzle.verdict(draft.sheet()) != :finished { expect_hints_to_finish(:folio(folio), draft) }
 }
 
 test "the hints finish a dare on which some ink has to be left to dry" {
-  expect_hints_to_finish(Puzzle(written("7-5-b7-c5-x1-x5-b2-g7-y4")), written("7-5-b7-c5-x1-b7"))
+  expect_hints_to_finish(dare("7-5-b7-c5-x1-x5-b2-g7-y4"), written("7-5-b7-c5-x1-b7"))
+}
+
+// The same move on a page that has been turned over, from left to right.
+fn flipped(move: Move, size: PageSize) -> Move {
+  match move {
+    :ink(square) => ink(size - 1 - square.column, square.row)
+    :fold(crease) if crease.direction == :vertical => fold_x(size - crease.line)
+    :fold(_) => move
+  }
+}
+
+// These moves are known to make par without asking the search, and they aren't the scribe's own.
+test "a hint keeps every move of a solution's mirror image, and takes back just a blot" {
+  set_time_limit(120s)
+  folio = each(Folio.all.filter(it => it != :tulip and it != :fish))  // Those aren't symmetrical.
+  puzzle = folio.puzzle()
+  size = puzzle.solution.size
+  way = Draft { ..puzzle.start(), moves: puzzle.solution.moves.map(move => flipped(move, size)) }
+  expect puzzle.verdict(way.sheet()) == :finished and for_draft(:folio(folio), way) is none
+  outside = grid.squares(size).first_where(square => not puzzle.wants(square)) else panic("full")
+  for made in 0..puzzle.par() {
+    var draft = way.rewound(made)
+    expect for_draft(:folio(folio), draft) is some(:play(_))
+    draft.moves.push(:ink(outside))
+    expect for_draft(:folio(folio), draft) == Hint.go_back(made)
+  }
+}
+
+// On the last two pages, it takes over a million steps to see that the slip has lost par.
+test "a hint keeps a good first move, however long it takes to rule out the second" {
+  set_time_limit(120s)
+  (folio, way, slip) = each(
+    (Folio.daisies, "8-4-h2-h7-g1-f7-x4-y3-y4", fold_x(4)),
+    (Folio.knot, "8-4-e6-c1-x3-x4-y4-c2-a3-x4-y3-y4", ink(4, 2)),
+    (Folio.cross, "10-4-d3-e1-x5-y2-y5-b4-a5-x2-x5-y5", ink(6, 2)),
+  )
+  expect folio.puzzle().verdict(written(way).sheet()) == :finished
+  expect written(way).moves.size == folio.puzzle().par()
+  var draft = written(way).rewound(1)
+  draft.moves.push(slip)
+  expect for_draft(:folio(folio), draft) == Hint.go_back(1)
 }
