@@ -49,20 +49,33 @@ pub fn Crease.mirror(self, square: Square, size: PageSize) -> Square? {
 // Every square of a page, in reading order.
 pub fn squares(size: PageSize) -> List<Square> {
   claim every square: Square { result.has(square) == square.fits(size) }
+  claim result.all_distinct(square => square)
 
   var found = List<Square>()
   for row in 0..size {
+    invariant found.all_distinct(square => square)
     invariant every square: Square {
       found.has(square) == (square.row < row and square.column < size)
     }
 
-    for column in 0..size { found.push(Square { column, row }) }
+    for column in 0..size {
+      invariant found.all_distinct(square => square)
+      invariant every square: Square {
+        found.has(square)
+          == ((square.row < row and square.column < size)
+            or (square.row == row and square.column < column))
+      }
+
+      found.push(Square { column, row })
+    }
   }
 
   found
 }
 
 pub fn creases(size: PageSize) -> List<Crease> {
+  claim every crease: Crease { result.has(crease) == (crease.line < size) }
+
   var found = List<Crease>()
   for direction in Direction.all {
     for line in 1..size { found.push(Crease { direction, line }) }

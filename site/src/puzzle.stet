@@ -30,6 +30,8 @@ pub fn Puzzle.blots(self, paper: Sheet) -> List<Square> {
     result.has(square) == (paper.has_ink(square) and not @wants(square))
   }
 
+  claim result.all_distinct(square => square)
+
   paper.inked_squares().filter(square => not @wants(square))
 }
 
@@ -38,6 +40,8 @@ pub fn Puzzle.gaps(self, paper: Sheet) -> List<Square> {
   claim every square: Square {
     result.has(square) == (@wants(square) and not paper.has_ink(square))
   }
+
+  claim result.all_distinct(square => square)
 
   @pattern.inked_squares().filter(square => not paper.has_ink(square))
 }

@@ -41,6 +41,7 @@ pub fn Sheet.wetness(self, square: Square) -> Wetness { @mark(square) else 0 }
 
 pub fn Sheet.inked_squares(self) -> List<Square> {
   claim every square: Square { result.has(square) == @has_ink(square) }
+  claim result.all_distinct(square => square)
 
   grid.squares(@size).filter(square => @has_ink(square))
 }
