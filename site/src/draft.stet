@@ -49,9 +49,11 @@ pub fn Draft.creases(self) -> List<Crease> {
 // The draft as it stood after `count` moves.
 pub fn Draft.rewound(self, count: Size) -> Draft {
   claim result.leads_to(self) and result.moves.size == min(count, @moves.size)
+  claim identical(result.stage(result.moves.size), @stage(result.moves.size))
 
   var earlier = self
   earlier.moves.truncate(count)
+  proof the_past_stays(earlier, self, earlier.moves.size)
   earlier
 }
 

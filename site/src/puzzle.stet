@@ -1,17 +1,33 @@
 // A pattern to match, and how a sheet is judged against it.
-import ./draft { Draft }
+import ./draft { Draft, ink_stays, the_past_stays }
 import ./grid { Square }
 import ./sheet { Move, Sheet }
 
 // The pattern is whatever the solution leaves on the page, so no puzzle is impossible.
 pub type Puzzle { pub readonly solution: Draft, pub readonly pattern: Sheet }
   claim identical(@pattern, @solution.sheet())
+  // A finished page takes no more moves, so the solution mustn't finish before its last.
+  claim every count in 0..@solution.moves.size {
+    not have_same_ink(@solution.stage(count), @pattern)
+  }
+
+spec fn have_same_ink(a: Sheet, b: Sheet) -> Bool {
+  every square: Square { a.has_ink(square) == b.has_ink(square) }
+}
 
 // Any moves at the end that add no ink are dropped, since the page is finished before them.
 pub fn Puzzle.new(draft: Draft) -> Puzzle {
-  inked = draft.sheet().inked_squares()
-  needed = draft.stages().count(stage => stage.inked_squares() != inked)
+  claim result.solution.leads_to(draft)
+  claim every square: Square { result.wants(square) == draft.sheet().has_ink(square) }
+
+  last = draft.sheet()
+  needed = draft.stages().find_where(stage => stage.has_ink_of(last)) else draft.moves.size
   solution = draft.rewound(needed)
+  prove every count in 0..=needed { identical(solution.stage(count), draft.stage(count)) } by {
+    the_past_stays(solution, draft, count)
+  }
+
+  proof ink_stays(draft, needed, draft.moves.size)
   Puzzle { solution, pattern: solution.sheet() }
 }
 
@@ -20,7 +36,11 @@ pub fn Puzzle.par(self) -> Size { @solution.moves.size }
 pub fn Puzzle.earns_gold(self, moves: Int) -> Bool { moves <= @par() }
 
 // The blank page that the puzzle is played on.
-pub fn Puzzle.start(self) -> Draft { @solution.rewound(0) }
+pub fn Puzzle.start(self) -> Draft {
+  claim result.moves.is_empty() and result.leads_to(@solution)
+
+  @solution.rewound(0)
+}
 
 pub fn Puzzle.wants(self, square: Square) -> Bool { @pattern.has_ink(square) }
 
@@ -57,8 +77,23 @@ pub fn Puzzle.verdict(self, paper: Sheet) -> Verdict {
 }
 
 // How many of the draft's moves came before its first blot, or all of them if it has none.
-pub fn Puzzle.clean_moves(self, draft: Draft) -> Int {
-  draft.stages().count(stage => @verdict(stage) != :blotted) - 1
+pub fn Puzzle.clean_moves(self, draft: Draft) -> Size {
+  claim result <= draft.moves.size
+
+  // Going back that far clears every blot, and going back any less leaves one.
+  claim every count: Size {
+    (@verdict(draft.rewound(count).sheet()) == :blotted) == (min(count, draft.moves.size) > result)
+  }
+
+  first_blot = draft.stages().find_where(stage => @verdict(stage) == :blotted)
+  clean = if first_blot is some(at) { at - 1 } else { draft.moves.size }
+  prove every count in clean + 1..=draft.moves.size {
+    @verdict(draft.stage(count)) == :blotted
+  } by {
+    ink_stays(draft, clean + 1, count)
+  }
+
+  clean
 }
 
 // The warning is never a false alarm: no move can save a blotted page.
@@ -69,4 +104,13 @@ pub proof fn a_blot_stays(puzzle: Puzzle, paper: Sheet, move: Move) {
 pub proof fn par_is_possible(puzzle: Puzzle) {
   claim puzzle.solution.moves.size == puzzle.par()
   claim puzzle.verdict(puzzle.solution.sheet()) == :finished
+  claim every count in 0..puzzle.par() {
+    puzzle.verdict(puzzle.solution.stage(count)) == :unfinished
+  }
+
+  prove every count in 0..puzzle.par() {
+    puzzle.verdict(puzzle.solution.stage(count)) != :blotted
+  } by {
+    ink_stays(puzzle.solution, count, puzzle.par())
+  }
 }

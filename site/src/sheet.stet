@@ -46,6 +46,15 @@ pub fn Sheet.inked_squares(self) -> List<Square> {
   grid.squares(@size).filter(square => @has_ink(square))
 }
 
+// Whether this has ink wherever the other sheet does.
+pub fn Sheet.has_ink_of(self, other: Sheet) -> Bool {
+  claim result == every square: Square {
+    if other.has_ink(square) { @has_ink(square) }
+  }
+
+  other.inked_squares().all(square => @has_ink(square))
+}
+
 pub fn Sheet.after(self, move: Move) -> Sheet {
   claim result.size == @size and result.fresh == @fresh
   claim if move is :ink(square) { identical(result, @inked(square)) }
