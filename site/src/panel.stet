@@ -40,7 +40,7 @@ view Standing(puzzle: Puzzle) {
     match desk.verdict {
       :unfinished => <Advice/>
       :blotted => {}
-      :finished => <Finished moves={desk.draft.moves.size} par={puzzle.par()}/>
+      :finished => <Finished puzzle={puzzle} moves={desk.draft.moves.size}/>
     }
   </div>
 }
@@ -63,10 +63,10 @@ view Advice() {
   </div>
 }
 
-view Finished(moves: Int, par: Int) {
+view Finished(puzzle: Puzzle, moves: Int) {
   <div class="slip finished">
     <p><strong>"Finished in {moves.with_noun("move", "moves")}."</strong></p>
-    <p>{wording.praise(moves, par)}</p>
+    <p>{wording.praise(puzzle, moves)}</p>
     if desk.place is :folio(folio) and folio.next() is some(next) {
       <a class="button primary small" href={Place.folio(next).address()}>
         "Turn the page" <Icon name={icons.arrow_right}/>

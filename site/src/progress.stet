@@ -16,6 +16,8 @@ pub fn Progress.record(edit self, folio: Folio, moves: Int) {
 }
 
 pub fn Progress.is_gilded(self, folio: Folio) -> Bool {
+  claim result == (@best(folio) is some(moves) and moves <= folio.puzzle().solution.moves.size)
+
   @best(folio) is some(moves) and folio.puzzle().earns_gold(moves)
 }
 

@@ -33,7 +33,13 @@ pub fn Puzzle.new(draft: Draft) -> Puzzle {
 
 pub fn Puzzle.par(self) -> Size { @solution.moves.size }
 
-pub fn Puzzle.earns_gold(self, moves: Int) -> Bool { moves <= @par() }
+// The gold leaf, the praise and the book's scores all go by this.
+pub fn Puzzle.earns_gold(self, moves: Int) -> Bool {
+  // It takes a finish that's no longer than the scribe's own.
+  claim result == (moves <= @solution.moves.size)
+
+  moves <= @par()
+}
 
 // The blank page that the puzzle is played on.
 pub fn Puzzle.start(self) -> Draft {

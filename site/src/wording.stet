@@ -2,6 +2,7 @@
 import icons
 import ./grid { Crease, Square }
 import ./notation { column_name }
+import ./puzzle { Puzzle }
 import ./sheet { Move, Sheet }
 
 pub fn move_label(move: Move) -> Text {
@@ -55,11 +56,15 @@ pub fn blot_warning(blots: [Square]) -> Text {
   "Ink outside the pattern, {where_it_is}!"
 }
 
-pub fn praise(moves: Int, par: Int) -> Text {
-  if moves < par {
-    return "That beats par by {par - moves}. Laziness of the highest order!"
+pub fn praise(puzzle: Puzzle, moves: Int) -> Text {
+  // The words never promise gold that the page doesn't get, or deny gold that it does.
+  claim result.starts_with("A lazier scribe") == not puzzle.earns_gold(moves)
+
+  par = puzzle.par()
+  if not puzzle.earns_gold(moves) {
+    return "A lazier scribe would take {par}, and earn the gold leaf."
   }
 
   if moves == par { return "That’s par, and it earns the gold leaf." }
-  "A lazier scribe would take {par}, and earn the gold leaf."
+  "That beats par by {par - moves}. Laziness of the highest order!"
 }
