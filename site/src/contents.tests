@@ -41,6 +41,24 @@ test "the book keeps each page's best score, and opens at the first that's unfin
   expect title(tab) == "Tulip" and tab.count(css("dialog")) == 0
 }
 
+test "a page that's blotted or unfinished gets no score" {
+  tab = open_tab("/")
+  play(tab, each("a1", "c1-b2-a3-x3", "a1-c1-b2-a3-x3-y3"))
+  tab.click("The book")
+  expect tab.is_visible("0 of 18 finished, 0 in gold")
+  expect tab.texts(css("dialog small"))[0] == "Par 5"
+  expect tab.stored(:local, "before-the-ink-dries") is none
+}
+
+test "the scores that are already in people's browsers are still read" {
+  tab = open_tab("/")
+  tab.store(:local, "before-the-ink-dries", `{"fewest_moves":{"wreath":5,"garden":7}}`)
+  tab.visit("/")
+  expect title(tab) == "Stag Beetle"
+  tab.click("The book")
+  expect tab.texts(css("dialog small"))[..3] == ["Gold, in 5", "Best 7, par 5", "Par 5"]
+}
+
 test "two tabs keep each other's scores" {
   (first, second) = (open_tab("/?page=wreath"), open_tab("/?page=beetle"))
   play(first, "c1-b2-a3-x3")

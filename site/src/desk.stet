@@ -15,7 +15,7 @@ import ./puzzle { Verdict }
 import ./sheet { Freshness, Move }
 import ./sound
 
-live saved = storage.slot("before-the-ink-dries", Progress {})
+live saved = storage.slot("before-the-ink-dries", Progress())
 pub live progress = @saved.value
 
 // What was last on the blank page, in the notation for drafts.
@@ -68,11 +68,11 @@ pub fn play(move: Move) {
   @history.change(edit @draft, it => it.moves.push(move))
   settle()
   motion.show(before, move)
-  if @verdict == :finished and @place is :folio(folio) { record(folio, @draft.moves.size) }
+  if @verdict == :finished and @place is :folio(folio) { record(folio, @draft) }
   sound.play(move, if @verdict == verdict_before { none } else { @verdict })
 }
 
-fn record(folio: Folio, moves: Int) { @saved.change(it => it.record(folio, moves)) }
+fn record(folio: Folio, finished: Draft) { @saved.change(it => it.record(folio, finished)) }
 
 // Takes back all but the first `count` moves. This is a single step, which can itself be undone.
 pub fn rewind(count: Size) {

@@ -1,17 +1,40 @@
 // The fewest moves in which the player has finished each folio.
 import json { Json }
 import ./book { Folio }
+import ./draft { Draft }
 
 // The keys are the folios' names, so that the book can be reordered without mixing up the scores.
-pub data Progress { fewest_moves: Map<Text, Int> = Map() }
-Progress is Json
+pub type Progress { fewest_moves: Map<Text, Int> = Map() }
+  // No score is ever lost, or replaced by a worse one.
+  claim every method {
+    every folio: Folio {
+      if (old self).best(folio) is some(was) { @best(folio) is some(now) and now <= was }
+    }
+  }
+
+pub Progress is Json
+
+pub fn Progress.new() -> Progress {
+  claim every folio: Folio { result.best(folio) is none }
+
+  Progress {}
+}
 
 pub fn Progress.best(self, folio: Folio) -> Int? { @fewest_moves.get(folio.name) }
 
-pub fn Progress.record(edit self, folio: Folio, moves: Int) {
-  claim @best(folio) == min(moves, old @best(folio) else moves)
+// This judges the draft for itself, so that no caller can get a score for a page that isn't
+// finished.
+pub fn Progress.record(edit self, folio: Folio, draft: Draft) {
+  spec is_finished = folio.puzzle().is_finished_by(draft)
+  claim if not is_finished { identical(self, old self) }
+  claim if is_finished {
+    @best(folio) == min(draft.moves.size, old @best(folio) else draft.moves.size)
+  }
+
   claim every other: Folio { other == folio or @best(other) == old @best(other) }
 
+  if not folio.puzzle().is_finished_by(draft) { return }
+  moves = draft.moves.size
   @fewest_moves[folio.name] = min(moves, @best(folio) else moves)
 }
 
@@ -23,5 +46,14 @@ pub fn Progress.is_gilded(self, folio: Folio) -> Bool {
 
 // Where someone who comes back to the book carries on.
 pub fn Progress.bookmark(self) -> Folio {
+  // That's the first page that they haven't finished, or else the very first.
+  claim if @best(result) is none {
+    every folio: Folio {
+      if Int(folio) < Int(result) { @best(folio) is not none }
+    }
+  } else {
+    Int(result) == 0 and every folio: Folio { @best(folio) is not none }
+  }
+
   Folio.all.first_where(folio => @best(folio) is none) else Folio.all[0]
 }

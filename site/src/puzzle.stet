@@ -82,6 +82,16 @@ pub fn Puzzle.verdict(self, paper: Sheet) -> Verdict {
   if @gaps(paper).is_empty() { :finished } else { :unfinished }
 }
 
+// A draft on other paper doesn't count, even if it has the same ink.
+pub fn Puzzle.is_finished_by(self, draft: Draft) -> Bool {
+  claim result
+    == (draft.size == @solution.size
+      and draft.fresh == @solution.fresh
+      and have_same_ink(draft.sheet(), @pattern))
+
+  draft.rewound(0) == @start() and @verdict(draft.sheet()) == :finished
+}
+
 // How many of the draft's moves came before its first blot, or all of them if it has none.
 pub fn Puzzle.clean_moves(self, draft: Draft) -> Size {
   claim result <= draft.moves.size
