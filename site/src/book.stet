@@ -46,6 +46,8 @@ pub table margin_note(folio: Folio) -> Str {
 }
 
 pub fn Folio.puzzle(self) -> Puzzle {
+  claim result.solution.is_playable()
+
   Puzzle(notation.read(@solution) else panic("a folio's solution is misspelled"))
 }
 

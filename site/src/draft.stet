@@ -18,6 +18,11 @@ pub spec fn Draft.leads_to(self, later: Draft) -> Bool {
   @size == later.size and @fresh == later.fresh and @moves.is_prefix_of(later.moves)
 }
 
+// Whether the page has a button for each of the moves.
+pub spec fn Draft.is_playable(self) -> Bool {
+  every move in @moves { move.fits(@size) }
+}
+
 pub fn Draft.sheet(self) -> Sheet {
   claim result.size == @size and result.fresh == @fresh
   claim identical(result, @stage(@moves.size))

@@ -28,6 +28,7 @@ pub fn write_move(move: Move) -> Text {
 // The text may come from a stranger's link. If any of it is wrong, the result is none.
 pub fn read(text: Str) -> Draft? {
   claim never panics
+  claim if result is some(draft) { draft.is_playable() }
 
   words = text.split('-').list()
   if words.size < 2 { return none }

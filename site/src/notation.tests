@@ -12,6 +12,12 @@ test "a draft reads back, unless one of its moves is off the page" (draft: Draft
   }
 }
 
+test "every move of the largest page reads back" {
+  moves = grid.squares(12).map(square => Move.ink(square))
+    + grid.creases(12).map(crease => Move.fold(crease))
+  expect read(write(Draft { size: 12, fresh: 6, moves }))?.moves == moves
+}
+
 test "damaged text is refused" {
   expect read(each("", "4", "1-3", "13-3", "4-0", "4-7", "four-3", "4-3-", "4-3--a1")) is none
   expect read("4-3-{each("a", "a0", "a5", "e1", "x0", "x4", "z1", "é1", "a99999999999999999999")}")

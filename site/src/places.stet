@@ -2,6 +2,7 @@
 // them.
 import ./book { Folio }
 import ./draft { Draft }
+import ./grid { Square }
 import ./notation
 import ./puzzle { Puzzle }
 
@@ -29,7 +30,13 @@ fn Place.name_in_address(self) -> Text {
   }
 }
 
+// The name may come from a stranger's link.
 pub fn named(name: Str) -> Place? {
+  claim never panics
+  claim if result is some(:dare(puzzle)) {
+    1 <= puzzle.par() <= 200 and puzzle.solution.is_playable()
+  }
+
   if name == "blank" { return :blank }
   if Folio.from_name(name) is some(folio) { return :folio(folio) }
   dare_from(try notation.read(name))
@@ -37,6 +44,14 @@ pub fn named(name: Str) -> Place? {
 
 // Returns none if the draft has no ink, or too many moves.
 pub fn dare_from(draft: Draft) -> Place? {
+  spec has_ink = any square: Square { draft.sheet().has_ink(square) }
+  claim (result is not none) == (has_ink and draft.moves.size <= 200)
+
+  // The friend gets the maker's paper and ink, and a par that the maker has met.
+  claim if result is some(place) {
+    place is :dare(puzzle) and puzzle.is_finished_by(draft) and puzzle.solution.leads_to(draft)
+  }
+
   if draft.moves.size > most_dare_moves { return none }
   puzzle = Puzzle(draft)
   if puzzle.par() == 0 { none } else { :dare(puzzle) }

@@ -50,3 +50,16 @@ test "a damaged dare says so, and opens the book" {
   expect tab.is_visible("That link is smudged, so here’s a page from the book instead.")
   expect tab.texts(css("main h2")) == ["Laurel Wreath"]
 }
+
+test "the blank page offers a dare up to its 200th move, and then says why not" {
+  tab = open_tab("/")
+  tab.store(:local, "before-the-ink-dries-sketch", "\"4-2{"-a1".repeat(199)}\"")
+  tab.visit("/?page=blank")
+  play(tab, "b1")
+  tab.click("Try it yourself")
+  expect tally(tab) == "0 200 2 2"
+  tab.back()
+  play(tab, "c1")
+  expect not tab.is_visible("Try it yourself")
+  expect tab.is_visible("A dare can have at most 200 moves, so this one is yours to keep.")
+}
