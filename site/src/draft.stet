@@ -62,6 +62,19 @@ pub fn Draft.rewound(self, count: Size) -> Draft {
   earlier
 }
 
+// How many moves two drafts make before they first differ.
+pub fn Draft.moves_in_common(self, other: Draft) -> Size {
+  claim result <= min(@moves.size, other.moves.size) and @moves[..result] == other.moves[..result]
+  claim result == min(@moves.size, other.moves.size) or @moves[result] != other.moves[result]
+
+  most = min(@moves.size, other.moves.size)
+  for at in 0..most {
+    if @moves[at] != other.moves[at] { return at }
+  }
+
+  most
+}
+
 // Taking moves back leaves the sheet just as it was, wetness and all.
 pub proof fn the_past_stays(earlier: Draft, later: Draft, count: Int) {
   require earlier.leads_to(later) and 0 <= count <= earlier.moves.size

@@ -1,4 +1,5 @@
 // The scribe's advice, which leads to a finish in par from wherever the player has got to.
+import ./book
 import ./draft { Draft }
 import ./places { Place }
 import ./puzzle { Puzzle }
@@ -12,22 +13,62 @@ const effort_for_a_dare = 1_000_000
 // `go_back` has the number of moves to keep.
 pub type Hint = play(Move) | go_back(Size)
 
-// There's no hint for the blank page, or for one that's finished.
-pub fn for_draft(place: Place, draft: Draft) -> Hint? {
-  puzzle = try place.puzzle()
-  if puzzle.verdict(draft.sheet()) == :finished { return none }
-  var effort = if place is :folio(_) { Int.max_value() } else { effort_for_a_dare }
-  for kept in reverse 0..=min(draft.moves.size, puzzle.par() - 1) {
-    move = next_move(puzzle, draft.rewound(kept), edit effort) else continue
-    return if kept == draft.moves.size { :play(move) } else { :go_back(kept) }
-  }
-
-  panic("the solution always starts from a blank page")
+spec fn makes_par(puzzle: Puzzle, way: Draft) -> Bool {
+  puzzle.verdict(way.sheet()) == :finished and way.moves.size <= puzzle.par()
 }
 
-fn next_move(puzzle: Puzzle, draft: Draft, edit effort: Int) -> Move? {
-  made = draft.moves.size
-  if draft == puzzle.solution.rewound(made) { return puzzle.solution.moves[made] }
-  outcome = solver.shortest_finish(puzzle, draft.sheet(), puzzle.par() - made, edit effort)
-  if outcome is :found(moves) { moves.first() } else { none }
+// A hint's move is the next of some finish in par. If it goes back instead, it takes back at least
+// one move, and par can be made from there. It never takes back a move of the scribe's own
+// solution.
+spec fn Hint.is_good(self, puzzle: Puzzle, draft: Draft) -> Bool {
+  match self {
+    :play(move) => any way: Draft {
+      makes_par(puzzle, way) and draft.leads_to(way) and way.moves.get(draft.moves.size) == move
+    }
+    :go_back(kept) => kept < draft.moves.size
+      and (any way: Draft { makes_par(puzzle, way) and draft.rewound(kept).leads_to(way) })
+      and not draft.rewound(kept + 1).leads_to(puzzle.solution)
+  }
+}
+
+// There's no hint for the blank page, or for one that's finished.
+pub fn for_draft(place: Place, draft: Draft) -> Hint? {
+  require place.puzzle() is not some(puzzle) or puzzle.start() == draft.rewound(0)
+  claim if place.puzzle() is some(puzzle) and not puzzle.is_finished_by(draft) {
+    result is some(hint) and hint.is_good(puzzle, draft)
+  } else {
+    result is none
+  }
+
+  // Only the search, or a misspelling in the book, could panic.
+  claim never panics except [
+    book.Folio.puzzle,
+    solver.shortest_finish, solver.Search.deepen, solver.Search.play_from, solver.Search.most_reach,
+    solver.Search.growth, solver.Search.new_drop, solver.Search.fold_drops, solver.Search.cover,
+    solver.Search.place, prelude.Slice.sum, "deep recursion",
+  ]
+
+  puzzle = try place.puzzle()
+  if puzzle.is_finished_by(draft) { return none }
+  effort = if place is :folio(_) { Int.max_value() } else { effort_for_a_dare }
+  (kept, way) = best_way(puzzle, draft, effort)
+  if kept == draft.moves.size { :play(way.moves[kept]) } else { :go_back(kept) }
+}
+
+// Returns a finish in par that begins with as many of the draft's moves as it can, and their
+// number.
+fn best_way(puzzle: Puzzle, draft: Draft, most_effort: Int) -> (Size, Draft) {
+  followed = draft.moves_in_common(puzzle.solution)
+  var effort = most_effort
+  for kept in reverse followed + 1..=min(draft.moves.size, puzzle.par() - 1) {
+    var way = draft.rewound(kept)
+    outcome = solver.shortest_finish(puzzle, way.sheet(), puzzle.par() - kept, edit effort)
+    :found(finish) = outcome else continue
+    way.moves.extend(finish)
+
+    // The search isn't proved, so what it finds is played out by the rules before it's believed.
+    if puzzle.is_finished_by(way) and puzzle.earns_gold(way.moves.size) { return (kept, way) }
+  }
+
+  (followed, puzzle.solution)
 }
