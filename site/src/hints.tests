@@ -1,6 +1,8 @@
 import ./book { Folio }
-import ./grid { Crease, Direction, PageSize, Square }
-import ./helpers { fold_x, fold_y, ink, written }
+import ./grid { PageSize }
+import ./helpers {
+  Quarter, SmallMove, Third, can_finish, fold_x, fold_y, ink, on_small_page, written,
+}
 
 fn wreath_hint(take moves: List<Move>) -> Hint? {
   for_draft(:folio(:wreath), Draft { ..Folio.wreath.puzzle().start(), moves })
@@ -22,6 +24,7 @@ fn expect_hints_to_finish(place: Place, take start: Draft) {
   if for_draft(place, draft) is some(:go_back(kept)) { draft = draft.rewound(kept) }
   while puzzle.verdict(draft.sheet()) != :finished {
     some(:play(move)) = for_draft(place, draft) else panic("the hints turned back on themselves")
+    expect move.fits(draft.size)
     draft.moves.push(move)
   }
 
@@ -88,4 +91,62 @@ test "a hint keeps a good first move, however long it takes to rule out the seco
   var draft = written(way).rewound(1)
   draft.moves.push(slip)
   expect for_draft(:folio(folio), draft) == Hint.go_back(1)
+}
+
+expect for_draft(:blank, written("8-4-a1")) is none
+
+test "on a small dare, a hint takes back just the moves that have lost par" (
+  fresh: Third,
+  first: (Quarter, Quarter),
+  rest: [SmallMove; 4],
+  tried: [SmallMove; 3],
+) {
+  set_time_limit(120s)
+  moves = [ink(first.0, first.1)] + rest.map(on_small_page)
+  puzzle = Puzzle(Draft { size: 4, fresh, moves })
+
+  // The player starts on each square of the pattern, since most other starts are blots.
+  for start in puzzle.pattern.inked_squares() {
+    var draft = Draft { size: 4, fresh, moves: [:ink(start)] }, good = 0
+    for move in tried {
+      paper = draft.sheet()
+      if puzzle.verdict(paper) == :finished { break }
+      made = draft.moves.size
+      if made < puzzle.par() and can_finish(puzzle, paper, puzzle.par() - made) {
+        good = made
+        expect for_draft(:dare(puzzle), draft) is some(:play(_))
+      } else {
+        expect for_draft(:dare(puzzle), draft) == Hint.go_back(good)
+      }
+
+      expect_hints_to_finish(:dare(puzzle), draft)
+      draft.moves.push(on_small_page(move))
+    }
+  }
+}
+
+test "on any dare and after any moves, the hints finish in par" (
+  made: Draft,
+  kept: u8,
+  moves: List<Move>,
+) {
+  set_time_limit(120s)
+  fitting = Draft { ..made, moves: made.moves.filter(move => move.fits(made.size)) }
+  some(:dare(puzzle)) = places.dare_from(fitting) else return
+  var draft = puzzle.solution.rewound(Int(kept) % puzzle.par())
+  draft.moves.extend(moves.filter(move => move.fits(draft.size)))
+  if puzzle.verdict(draft.sheet()) != :finished { expect_hints_to_finish(:dare(puzzle), draft) }
+}
+
+test "a dare's hints search far enough to keep a good start on an ornament like the book's" {
+  expect for_draft(dare(Folio.daisies.solution), written("8-4-h2")) is some(:play(_))
+  expect for_draft(dare(Folio.carpet.solution), written("10-5-j1")) is some(:play(_))
+}
+
+test "on a dare that's too long to search, the hints go back to its maker's moves" {
+  set_time_limit(120s)
+  place = dare("12-6-a1-b2-c1-x3-x6-y3-y6-a2-b3-x3-x6-y3-y6-c2-x3-x6")
+  draft = written("12-6-a1-c2-b2")
+  expect for_draft(place, draft) == Hint.go_back(1)
+  expect_hints_to_finish(place, draft)
 }

@@ -1,6 +1,6 @@
 import ./book { Folio }
 import ./draft { Draft }
-import ./helpers { fold_x, fold_y, ink, written }
+import ./helpers { Quarter, SmallMove, Third, can_finish, ink, on_small_page, written }
 
 test "no page of the book can be finished in less than par" {
   set_time_limit(120s)
@@ -28,28 +28,6 @@ test "a drop that only passes the time goes where it won't blot" {
     else panic("there is a finish")
   draft.moves.extend(finish)
   expect puzzle.verdict(draft.sheet()) == :finished
-}
-
-// This tries every move at every turn, by the game's own rules.
-fn can_finish(puzzle: Puzzle, paper: Sheet, moves: Int) -> Bool {
-  verdict = puzzle.verdict(paper)
-  if verdict != :unfinished or moves == 0 { return verdict == :finished }
-  puzzle.pattern.inked_squares()
-      .any(square => can_finish(puzzle, paper.after(:ink(square)), moves - 1))
-    or grid.creases(paper.size)
-      .any(crease => can_finish(puzzle, paper.after(:fold(crease)), moves - 1))
-}
-
-type Quarter = Int where 0 <= it < 4
-type Third = Int where 1 <= it <= 3
-type SmallMove = dab(Quarter, Quarter) | across(Third) | down(Third)
-
-fn on_small_page(move: SmallMove) -> Move {
-  match move {
-    :dab(column, row) => ink(column, row)
-    :across(line) => fold_x(line)
-    :down(line) => fold_y(line)
-  }
 }
 
 test "the search finds a finish as short as trying every move does" (

@@ -63,3 +63,16 @@ test "the blank page offers a dare up to its 200th move, and then says why not" 
   expect not tab.is_visible("Try it yourself")
   expect tab.is_visible("A dare can have at most 200 moves, so this one is yours to keep.")
 }
+
+test "a dare has hints, which finish it in par" {
+  tab = open_tab("/?page=4-2-a1-d1-b2-y2")
+  play(tab, "d1-b2-b2")
+  tab.click("Hint")
+  tab.click("Take back 1 move")
+  for _ in 0..2 {
+    tab.click("Hint")
+    tab.click(css(".hinted"))
+  }
+
+  expect tab.is_visible("That’s par, and it earns the gold leaf.")
+}
