@@ -30,6 +30,19 @@ pub var hint: Hint? = none
 pub live sheet = @draft.sheet()
 pub live verdict = @puzzle?.verdict(@sheet) else Verdict.unfinished
 
+// The page tests check these after every event. The moves are on the puzzle's own paper, none comes
+// after a finish, and a finished page of the book has its score.
+tested claim @draft.moves.all(move => move.fits(@draft.size))
+
+tested claim if @puzzle is some(chosen) {
+  @draft.rewound(0) == chosen.start()
+    and @draft.stages()[..@draft.moves.size].all(stage => chosen.verdict(stage) != :finished)
+}
+
+tested claim if @verdict == :finished and @place is :folio(folio) {
+  @progress.best(folio) is some(best) and best <= @draft.moves.size
+}
+
 fn asked_for() -> Place? { places.named(try router.query("page")) }
 
 fn bookmark() -> Place { :folio(@progress.bookmark()) }
