@@ -69,3 +69,18 @@ test "a drag is called off by Escape, or by a change to the page" {
   tab.pointer_up()
   expect moves(tab).size == left
 }
+
+test "a second finger doesn't end a drag by lifting, and a pinch makes no move" {
+  tab = open_blank_tab()
+  tab.add_touch_screen()
+  tab.visit("/")
+  side = tab.bounding_box(css(".squares")).width / 6.0
+  is_pinch = each(true, false)
+  tab.finger_down(css(".squares"), 0.5 * side, 0.5 * side, finger: 2)
+  tab.finger_down(css(".squares"), 1.5 * side, 1.5 * side)
+  if not is_pinch { tab.finger_up(finger: 2) }
+  tab.finger_move(css(".squares"), 1.5 * side, 4.5 * side)
+  tab.finger_up()
+  if is_pinch { tab.finger_up(finger: 2) }
+  expect moves(tab) == if is_pinch { [] } else { ["Fold between rows 3 and 4"] }
+}

@@ -34,3 +34,10 @@ test "the shortcuts do what the rules say, but not behind a dialog" {
   tab.press("b")
   expect tab.is_visible(role(:dialog, "The book"))
 }
+
+test "the keys stop at the page's edge, and don't fold along it" {
+  tab = open_tab("/")
+  tab.focus("Ink F6")
+  for key in ["shift+right", "shift+down", "right", "down"] { tab.press(key) }
+  expect tally(tab) == "0 5 12 4" and tab.is_focused("Ink F6")
+}

@@ -105,3 +105,25 @@ test "the candle burns down with each move, and goes out after par" {
   play(tab, "c1")
   expect tab.count(css(".candle.out")) == 1
 }
+
+test "a reload starts a puzzle over, and leaves the blank page's moves alone" {
+  tab = open_tab("/?page=blank")
+  play(tab, "h8")
+  tab.visit("/?page=garden")
+  play(tab, "a1-x2")
+  tab.reload()
+  expect tally(tab) == "0 5 16 4"
+  tab.click("Blank page")
+  expect tab.texts(css(".track .made")) == ["Ink H8"]
+}
+
+test "a hint costs nothing" {
+  tab = open_tab("/")
+  for _ in 0..5 {
+    tab.click("Hint")
+    tab.click(css(".hinted"))
+  }
+
+  tab.click("The book")
+  expect tab.texts(css("dialog small"))[0] == "Gold, in 5"
+}
