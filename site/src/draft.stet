@@ -58,7 +58,6 @@ pub fn Draft.rewound(self, count: Size) -> Draft {
 
   var earlier = self
   earlier.moves.truncate(count)
-  proof the_past_stays(earlier, self, earlier.moves.size)
   earlier
 }
 

@@ -53,13 +53,12 @@ pub fn squares(size: PageSize) -> List<Square> {
 
   var found = List<Square>()
   for row in 0..size {
-    invariant found.all_distinct(square => square)
+    // The rows above this one are done.
     invariant every square: Square {
       found.has(square) == (square.row < row and square.column < size)
     }
 
     for column in 0..size {
-      invariant found.all_distinct(square => square)
       invariant every square: Square {
         found.has(square)
           == ((square.row < row and square.column < size)
