@@ -76,3 +76,11 @@ test "a dare has hints, which finish it in par" {
 
   expect tab.is_visible("That’s par, and it earns the gold leaf.")
 }
+
+test "a move in a second tab doesn't erase what the first has drawn" {
+  (first, second) = (open_tab("/?page=blank"), open_tab("/?page=blank"))
+  play(first, "a1-b2")
+  play(second, "h8")
+  first.reload()
+  expect first.texts(css(".track .made")) == ["Ink A1", "Ink B2", "Ink H8"]
+}
