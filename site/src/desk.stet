@@ -43,6 +43,9 @@ tested claim if @verdict == :finished and @place is :folio(folio) {
   @progress.best(folio) is some(best) and best <= @draft.moves.size
 }
 
+// The blank page on the desk is the saved one, so saving the next move can't erase anything else.
+tested claim if @place is :blank { @draft == first_draft() }
+
 fn asked_for() -> Place? { places.named(try router.query("page")) }
 
 fn bookmark() -> Place { :folio(@progress.bookmark()) }

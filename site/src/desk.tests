@@ -1,0 +1,81 @@
+import random
+import test_tabs { BrowserTab, css, open_tab }
+import ./helpers { fold_x, ink }
+import ./wording
+
+with test_tabs
+
+type Step = make(Move) | undo | restart | paper(PageSize) | reload
+type Seat = left | right
+
+// There's one blank page, however many tabs show it. Only the tab that changed it last can undo.
+data Model {
+  page: Draft = Draft { size: 8, fresh: 4 },
+  earlier: List<Draft> = [],
+  author: Seat = :left,
+}
+
+fn Model.change(edit self, seat: Seat, take page: Draft) {
+  if page == @page { return }
+  if seat != @author { @earlier.clear() }
+  @author = seat
+  @earlier.push(replace(edit @page, page))
+}
+
+fn Model.can_undo(self, seat: Seat) -> Bool { seat == @author and not @earlier.is_empty() }
+
+fn Model.take_step(edit self, seat: Seat, tab: BrowserTab, step: Step) {
+  match step {
+    :make(move) => {
+      tab.click(wording.move_label(move))
+      @change(seat, Draft { ..@page, moves: @page.moves + [move] })
+    }
+    :undo => if @can_undo(seat) {
+      tab.click("Undo")
+      @page = @earlier.pop() else panic("there's a step to undo")
+    }
+    :restart => if not @page.moves.is_empty() {
+      tab.click("Restart")
+      @change(seat, Draft { ..@page, moves: [] })
+    }
+    :paper(size) => if size != @page.size {
+      tab.type("Paper", "{size} by {size}")
+      @change(seat, Draft { size, fresh: 4 })
+    }
+    :reload => {
+      tab.reload()
+      if seat == @author { @earlier.clear() }
+    }
+  }
+}
+
+fn drawn_step(edit rng: random.Rng) -> Step {
+  match rng.below(10) {
+    0..=2 => :make(ink(rng.below(4), rng.below(4)))
+    3 => :make(fold_x(1 + rng.below(3)))
+    4..=6 => :undo
+    7 => :restart
+    8 => :paper(if rng.below(2) == 0 { 4 } else { 6 })
+    else => :reload
+  }
+}
+
+// These are a few long runs, since it's opening the tabs that takes the time.
+test "every tab shows the same blank page, and has lost nothing that was made on it" {
+  set_time_limit(120s)
+  var rng = random.new(each(1..=3)), model = Model {}, seat = Seat.left
+  tabs = [open_tab("/?page=blank"), open_tab("/?page=blank")]
+  for _ in 0..40 {
+    if rng.below(4) == 0 {
+      seat = if seat == :left { :right } else { :left }
+    }
+
+    model.take_step(seat, tabs[Int(seat)], drawn_step(edit rng))
+    for shown in Seat.all {
+      tab = tabs[Int(shown)]
+      expect tab.texts(css(".track .made")) == model.page.moves.map(wording.move_label)
+      expect tab.value("Paper") == "{model.page.size}"
+      expect tab.is_enabled("Undo") == model.can_undo(shown)
+    }
+  }
+}
