@@ -19,7 +19,8 @@ live saved = storage.slot("before-the-ink-dries", Progress())
 pub live progress = @saved.value
 
 // What was last on the blank page, in the notation for drafts.
-live sketch = storage.slot<Text>("before-the-ink-dries-sketch", "")
+live sketch =
+  storage.slot<Text>("before-the-ink-dries-sketch", "", on.outside_change: follow_other_tab())
 
 pub var place = asked_for() else bookmark()
 pub live puzzle = @place.puzzle()
@@ -75,7 +76,15 @@ fn open(take next: Place) {
   @place = next
   @draft = first_draft()
   @history.clear()
-  settle()
+  tidy()
+}
+
+// The steps that this tab could undo go too, since they'd erase the other tab's work.
+fn follow_other_tab() {
+  if @place is not :blank { return }
+  @draft = first_draft()
+  @history.clear()
+  tidy()
 }
 
 pub fn play(move: Move) {
@@ -114,9 +123,14 @@ pub fn ask_for_hint() {
   if @verdict == :unfinished { @hint = hints.for_draft(@place, @draft) }
 }
 
-// This follows every change to the draft. It clears away what was showing about the old one.
+// This follows every change that the player makes to the draft.
 fn settle() {
+  tidy()
+  if @place is :blank { @sketch.set(notation.write(@draft)) }
+}
+
+// Clears away what was showing about the old draft.
+fn tidy() {
   motion.stop()
   @hint = none
-  if @place is :blank { @sketch.set(notation.write(@draft)) }
 }

@@ -84,3 +84,13 @@ test "a move in a second tab doesn't erase what the first has drawn" {
   first.reload()
   expect first.texts(css(".track .made")) == ["Ink A1", "Ink B2", "Ink H8"]
 }
+
+test "the blank page keeps its moves while the browser has no room to save them" {
+  tab = open_tab("/?page=blank")
+  play(tab, "a1")
+  tab.set_storage_full(true)
+  play(tab, "b2-c3")
+  tab.click("Try it yourself")
+  tab.back()
+  expect tab.texts(css(".track .made")) == ["Ink A1", "Ink B2", "Ink C3"]
+}
