@@ -94,3 +94,15 @@ test "the blank page keeps its moves while the browser has no room to save them"
   tab.back()
   expect tab.texts(css(".track .made")) == ["Ink A1", "Ink B2", "Ink C3"]
 }
+
+test "Undo brings back a page whose paper was changed, after a look at the book" {
+  tab = open_tab("/?page=blank")
+  play(tab, "h8-x4")
+  tab.type("Paper", "4 by 4")
+  tab.click("The book")
+  tab.click(css("dialog strong", text: "5. Tulip"))
+  tab.click("Blank page")
+  expect tab.is_enabled("Undo")
+  tab.click("Undo")
+  expect state_of(tab, "A8") == "ink, wet for 3"
+}
