@@ -5,14 +5,16 @@ import ./wording
 
 with test_tabs
 
-type Step = make(Move) | undo | restart | paper(PageSize) | reload
+type Step = make(Move) | undo | restart | paper(PageSize) | reload | leave
 type Seat = left | right
 
 // There's one blank page, however many tabs show it. Only the tab that changed it last can undo.
+// A tab that's `away` is on a page of the book, and its next step is to come back.
 data Model {
   page: Draft = Draft { size: 8, fresh: 4 },
   earlier: List<Draft> = [],
   author: Seat = :left,
+  away: Set<Seat> = Set(),
 }
 
 fn Model.change(edit self, seat: Seat, take page: Draft) {
@@ -25,6 +27,12 @@ fn Model.change(edit self, seat: Seat, take page: Draft) {
 fn Model.can_undo(self, seat: Seat) -> Bool { seat == @author and not @earlier.is_empty() }
 
 fn Model.take_step(edit self, seat: Seat, tab: BrowserTab, step: Step) {
+  if @away.has(seat) {
+    tab.click("Blank page")
+    @away.swap_remove(seat)
+    return
+  }
+
   match step {
     :make(move) => {
       tab.click(wording.move_label(move))
@@ -46,17 +54,25 @@ fn Model.take_step(edit self, seat: Seat, tab: BrowserTab, step: Step) {
       tab.reload()
       if seat == @author { @earlier.clear() }
     }
+    :leave => {
+      tab.click("The book")
+      tab.click(css("dialog strong", text: "5. Tulip"))
+      expect tab.is_disabled("Undo")
+      tab.click("Ink C2")
+      @away.add(seat)
+    }
   }
 }
 
 fn drawn_step(edit rng: random.Rng) -> Step {
-  match rng.below(10) {
+  match rng.below(12) {
     0..=2 => :make(ink(rng.below(4), rng.below(4)))
     3 => :make(fold_x(1 + rng.below(3)))
     4..=6 => :undo
     7 => :restart
     8 => :paper(if rng.below(2) == 0 { 4 } else { 6 })
-    else => :reload
+    9 => :reload
+    else => :leave
   }
 }
 
@@ -65,7 +81,7 @@ test "every tab shows the same blank page, and has lost nothing that was made on
   set_time_limit(120s)
   var rng = random.new(each(1..=3)), model = Model {}, seat = Seat.left
   tabs = [open_tab("/?page=blank"), open_tab("/?page=blank")]
-  for _ in 0..40 {
+  for _ in 0..50 {
     if rng.below(4) == 0 {
       seat = if seat == :left { :right } else { :left }
     }
@@ -73,6 +89,11 @@ test "every tab shows the same blank page, and has lost nothing that was made on
     model.take_step(seat, tabs[Int(seat)], drawn_step(edit rng))
     for shown in Seat.all {
       tab = tabs[Int(shown)]
+      if model.away.has(shown) {
+        expect tab.texts(css(".track .made")) == ["Ink C2"] and tab.is_enabled("Undo")
+        continue
+      }
+
       expect tab.texts(css(".track .made")) == model.page.moves.map(wording.move_label)
       expect tab.value("Paper") == "{model.page.size}"
       expect tab.is_enabled("Undo") == model.can_undo(shown)
