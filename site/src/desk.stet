@@ -28,6 +28,9 @@ pub var draft = first_draft()
 pub var history = History<Draft>.new()
 pub var hint: Hint? = none
 
+// The blank page's history waits here while another page is on the desk.
+var sketch_history = History<Draft>.new()
+
 pub live sheet = @draft.sheet()
 pub live verdict = @puzzle?.verdict(@sheet) else Verdict.unfinished
 
@@ -73,14 +76,16 @@ task follow_address {
 
 fn open(take next: Place) {
   if next == @place { return }
+  if @place is :blank { @sketch_history = @history }
   @place = next
   @draft = first_draft()
-  @history.clear()
+  @history = if @place is :blank { @sketch_history } else { History<Draft>.new() }
   tidy()
 }
 
 // The steps that this tab could undo go too, since they'd erase the other tab's work.
 fn follow_other_tab() {
+  @sketch_history.clear()
   if @place is not :blank { return }
   @draft = first_draft()
   @history.clear()

@@ -106,3 +106,12 @@ test "Undo brings back a page whose paper was changed, after a look at the book"
   tab.click("Undo")
   expect state_of(tab, "A8") == "ink, wet for 3"
 }
+
+test "a tab that comes back to the blank page can't undo what another has drawn since" {
+  (first, second) = (open_tab("/?page=blank"), open_tab("/?page=blank"))
+  play(first, "a1")
+  first.click("Try it yourself")
+  play(second, "h8")
+  first.back()
+  expect first.texts(css(".track .made")) == ["Ink A1", "Ink H8"] and first.is_disabled("Undo")
+}
