@@ -150,3 +150,13 @@ test "on a dare that's too long to search, the hints go back to its maker's move
   expect for_draft(place, draft) == Hint.go_back(1)
   expect_hints_to_finish(place, draft)
 }
+
+test "a hint keeps a long dare's squares that were inked in another order" {
+  place = dare("6-1-a1-b1-c1-d1-e1-f1-a3-c3-e3-b4-d4-f4-a6-c6")
+  expect for_draft(place, written("6-1-b1")) is some(:play(_))
+
+  squares = grid.squares(12).map(square => Move.ink(square))
+  whole_page = Draft { size: 12, fresh: 1, moves: squares }
+  backward = Draft { ..whole_page, moves: squares.reversed() }
+  expect for_draft(:dare(Puzzle(whole_page)), backward.rewound(130)) is some(:play(_))
+}
