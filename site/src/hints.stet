@@ -17,9 +17,15 @@ spec fn makes_par(puzzle: Puzzle, way: Draft) -> Bool {
   puzzle.verdict(way.sheet()) == :finished and way.moves.size <= puzzle.par()
 }
 
+// The player can see this from the tally: there's no blot, and a move is left for each gap.
+spec fn is_plainly_on_course(puzzle: Puzzle, draft: Draft) -> Bool {
+  puzzle.verdict(draft.sheet()) == :unfinished
+    and draft.moves.size + puzzle.gaps(draft.sheet()).size <= puzzle.par()
+}
+
 // A hint's move is the next of some finish in par. If it goes back instead, it takes back at least
 // one move, and par can be made from there. It never takes back a move of the scribe's own
-// solution.
+// solution, or one that left the player plainly on course.
 spec fn Hint.is_good(self, puzzle: Puzzle, draft: Draft) -> Bool {
   match self {
     :play(move) => any way: Draft {
@@ -28,6 +34,11 @@ spec fn Hint.is_good(self, puzzle: Puzzle, draft: Draft) -> Bool {
     :go_back(kept) => kept < draft.moves.size
       and (any way: Draft { makes_par(puzzle, way) and draft.rewound(kept).leads_to(way) })
       and not draft.rewound(kept + 1).leads_to(puzzle.solution)
+      and every count: Size {
+        if kept < count <= draft.moves.size {
+          not is_plainly_on_course(puzzle, draft.rewound(count))
+        }
+      }
   }
 }
 
