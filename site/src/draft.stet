@@ -61,6 +61,19 @@ pub fn Draft.rewound(self, count: Size) -> Draft {
   earlier
 }
 
+// The draft with one more move for each of these squares, which inks it.
+pub fn Draft.with_ink_on(self, squares: [Square]) -> Draft {
+  claim @leads_to(result) and result.moves.size == @moves.size + squares.size
+  claim every square: Square {
+    result.sheet().has_ink(square)
+      == (@sheet().has_ink(square) or (squares.has(square) and square.fits(@size)))
+  }
+
+  var later = self
+  for square in squares { later.moves.push(:ink(square)) }
+  later
+}
+
 // How many moves two drafts make before they first differ.
 pub fn Draft.moves_in_common(self, other: Draft) -> Size {
   claim result <= min(@moves.size, other.moves.size) and @moves[..result] == other.moves[..result]

@@ -69,16 +69,33 @@ pub fn for_draft(place: Place, draft: Draft) -> Hint? {
 // Returns a finish in par that begins with as many of the draft's moves as it can, and their
 // number.
 fn best_way(puzzle: Puzzle, draft: Draft, most_effort: Int) -> (Size, Draft) {
+  proved require puzzle.start() == draft.rewound(0)
+  claim makes_par(puzzle, result.1) and draft.rewound(result.0).leads_to(result.1)
+  claim result.0 <= draft.moves.size
+  claim result.0 == draft.moves.size or not draft.rewound(result.0 + 1).leads_to(puzzle.solution)
+  claim every count: Size {
+    if result.0 < count <= draft.moves.size {
+      not is_plainly_on_course(puzzle, draft.rewound(count))
+    }
+  }
+
   followed = draft.moves_in_common(puzzle.solution)
   var effort = most_effort
   for kept in reverse followed + 1..=min(draft.moves.size, puzzle.par() - 1) {
-    var way = draft.rewound(kept)
-    outcome = solver.shortest_finish(puzzle, way.sheet(), puzzle.par() - kept, edit effort)
-    :found(finish) = outcome else continue
-    way.moves.extend(finish)
+    start = draft.rewound(kept)
+    paper = start.sheet()
+    if puzzle.verdict(paper) != :unfinished { continue }
+    outcome = solver.shortest_finish(puzzle, paper, puzzle.par() - kept, edit effort)
+    if outcome is :found(finish) {
+      way = Draft { ..start, moves: start.moves + finish }
 
-    // The search isn't proved, so what it finds is played out by the rules before it's believed.
-    if puzzle.is_finished_by(way) and puzzle.earns_gold(way.moves.size) { return (kept, way) }
+      // The search isn't proved, so what it finds is played out by the rules before it's believed.
+      if puzzle.is_finished_by(way) and puzzle.earns_gold(way.moves.size) { return (kept, way) }
+    }
+
+    // The search gives up on a long dare, but there may be time to do without folds.
+    gaps = puzzle.gaps(paper)
+    if puzzle.earns_gold(kept + gaps.size) { return (kept, start.with_ink_on(gaps)) }
   }
 
   (followed, puzzle.solution)
