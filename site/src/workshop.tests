@@ -115,3 +115,12 @@ test "a tab that comes back to the blank page can't undo what another has drawn 
   first.back()
   expect first.texts(css(".track .made")) == ["Ink A1", "Ink H8"] and first.is_disabled("Undo")
 }
+
+test "a hint that gave up doesn't say that par is lost" {
+  tab = open_tab("/?page=8-4-d7-d8-e6-y5-y4-f5-x3-y2-y6-c2")
+  play(tab, "d8")
+  tab.click("Hint")
+  expect not tab.has_text(role(:status), "no way to make par")
+  play(tab, "d7-e6-y5-y4-f5-x3-y2-y6-c2")
+  expect tab.is_visible("That’s par, and it earns the gold leaf.")
+}
