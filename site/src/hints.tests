@@ -1,3 +1,4 @@
+import random
 import ./book { Folio }
 import ./grid { PageSize }
 import ./helpers {
@@ -159,4 +160,26 @@ test "a hint keeps a long dare's squares that were inked in another order" {
   whole_page = Draft { size: 12, fresh: 1, moves: squares }
   backward = Draft { ..whole_page, moves: squares.reversed() }
   expect for_draft(:dare(Puzzle(whole_page)), backward.rewound(130)) is some(:play(_))
+}
+
+fn drawn_move(edit rng: random.Rng) -> Move {
+  match rng.below(4) {
+    0 => fold_x(2 + rng.below(5))
+    1 => fold_y(2 + rng.below(5))
+    else => ink(rng.below(8), rng.below(8))
+  }
+}
+
+// Swapping two of the maker's moves often gives another finish, which is known without the search.
+test "on a long dare, a hint never says that par is lost while it can still be made" {
+  set_time_limit(120s)
+  var rng = random.new(each(1..=10))
+  moves = List.filled_by(each(10, 16), _ => drawn_move(edit rng))
+  puzzle = Puzzle(Draft { size: 8, fresh: 4, moves })
+  for at in 1..puzzle.par() {
+    var way = copy puzzle.solution
+    way.moves.swap(at - 1, at)
+    if not puzzle.is_finished_by(way) { continue }
+    expect for_draft(:dare(puzzle), way.rewound(at)) is not some(:go_back(_))
+  }
 }
