@@ -10,8 +10,9 @@ import ./solver
 // only this many steps. The book's pages are short enough to search to the end.
 const effort_for_a_dare = 1_000_000
 
-// `go_back` has the number of moves to keep.
-pub type Hint = play(Move) | go_back(Size)
+// The last two have the number of moves to keep. `go_back` says that par is lost, and `stumped`
+// that the search gave up before it could tell.
+pub type Hint = play(Move) | go_back(Size) | stumped(Size)
 
 spec fn makes_par(puzzle: Puzzle, way: Draft) -> Bool {
   puzzle.verdict(way.sheet()) == :finished and way.moves.size <= puzzle.par()
@@ -31,7 +32,7 @@ spec fn Hint.is_good(self, puzzle: Puzzle, draft: Draft) -> Bool {
     :play(move) => any way: Draft {
       makes_par(puzzle, way) and draft.leads_to(way) and way.moves.get(draft.moves.size) == move
     }
-    :go_back(kept) => kept < draft.moves.size
+    :go_back(kept) | :stumped(kept) => kept < draft.moves.size
       and (any way: Draft { makes_par(puzzle, way) and draft.rewound(kept).leads_to(way) })
       and not draft.rewound(kept + 1).leads_to(puzzle.solution)
       and every count: Size {
@@ -51,6 +52,11 @@ pub fn for_draft(place: Place, draft: Draft) -> Hint? {
     result is none
   }
 
+  // It holds out no hope to someone who has blotted the page, or has no moves left.
+  claim if result is some(:stumped(_)) and place.puzzle() is some(puzzle) {
+    puzzle.verdict(draft.sheet()) == :unfinished and draft.moves.size < puzzle.par()
+  }
+
   // Only the search, or a misspelling in the book, could panic.
   claim never panics except [
     book.Folio.puzzle,
@@ -62,25 +68,33 @@ pub fn for_draft(place: Place, draft: Draft) -> Hint? {
   puzzle = try place.puzzle()
   if puzzle.is_finished_by(draft) { return none }
   effort = if place is :folio(_) { Int.max_value() } else { effort_for_a_dare }
-  (kept, way) = best_way(puzzle, draft, effort)
-  if kept == draft.moves.size { :play(way.moves[kept]) } else { :go_back(kept) }
+  Route { kept, way, is_in_doubt } = best_route(puzzle, draft, effort)
+  if kept == draft.moves.size { return :play(way.moves[kept]) }
+  if is_in_doubt { :stumped(kept) } else { :go_back(kept) }
 }
 
-// Returns a finish in par that begins with as many of the draft's moves as it can, and their
-// number.
-fn best_way(puzzle: Puzzle, draft: Draft, most_effort: Int) -> (Size, Draft) {
+// `way` is a finish in par that begins with `kept` of the player's moves. If `is_in_doubt`, there
+// may be one that keeps them all.
+data Route { kept: Size, way: Draft, is_in_doubt: Bool }
+
+fn best_route(puzzle: Puzzle, draft: Draft, most_effort: Int) -> Route {
   proved require puzzle.start() == draft.rewound(0)
-  claim makes_par(puzzle, result.1) and draft.rewound(result.0).leads_to(result.1)
-  claim result.0 <= draft.moves.size
-  claim result.0 == draft.moves.size or not draft.rewound(result.0 + 1).leads_to(puzzle.solution)
+  claim makes_par(puzzle, result.way) and draft.rewound(result.kept).leads_to(result.way)
+  claim result.kept <= draft.moves.size
+  claim result.kept == draft.moves.size
+    or not draft.rewound(result.kept + 1).leads_to(puzzle.solution)
   claim every count: Size {
-    if result.0 < count <= draft.moves.size {
+    if result.kept < count <= draft.moves.size {
       not is_plainly_on_course(puzzle, draft.rewound(count))
     }
   }
 
+  claim if result.is_in_doubt {
+    puzzle.verdict(draft.sheet()) == :unfinished and draft.moves.size < puzzle.par()
+  }
+
   followed = draft.moves_in_common(puzzle.solution)
-  var effort = most_effort
+  var effort = most_effort, is_in_doubt = false
   for kept in reverse followed + 1..=min(draft.moves.size, puzzle.par() - 1) {
     start = draft.rewound(kept)
     paper = start.sheet()
@@ -90,13 +104,19 @@ fn best_way(puzzle: Puzzle, draft: Draft, most_effort: Int) -> (Size, Draft) {
       way = Draft { ..start, moves: start.moves + finish }
 
       // The search isn't proved, so what it finds is played out by the rules before it's believed.
-      if puzzle.is_finished_by(way) and puzzle.earns_gold(way.moves.size) { return (kept, way) }
+      if puzzle.is_finished_by(way) and puzzle.earns_gold(way.moves.size) {
+        return Route { kept, way, is_in_doubt }
+      }
     }
 
     // The search gives up on a long dare, but there may be time to do without folds.
     gaps = puzzle.gaps(paper)
-    if puzzle.earns_gold(kept + gaps.size) { return (kept, start.with_ink_on(gaps)) }
+    if puzzle.earns_gold(kept + gaps.size) {
+      return Route { kept, way: start.with_ink_on(gaps), is_in_doubt }
+    }
+
+    if kept == draft.moves.size and outcome != :impossible { is_in_doubt = true }
   }
 
-  (followed, puzzle.solution)
+  Route { kept: followed, way: puzzle.solution, is_in_doubt }
 }

@@ -22,7 +22,10 @@ fn dare(solution: Str) -> Place { :dare(Puzzle(written(solution))) }
 fn expect_hints_to_finish(place: Place, take start: Draft) {
   puzzle = place.puzzle() else panic("the blank page has no hints")
   var draft = start
-  if for_draft(place, draft) is some(:go_back(kept)) { draft = draft.rewound(kept) }
+  if for_draft(place, draft) is some(:go_back(kept) | :stumped(kept)) {
+    draft = draft.rewound(kept)
+  }
+
   while puzzle.verdict(draft.sheet()) != :finished {
     some(:play(move)) = for_draft(place, draft) else panic("the hints turned back on themselves")
     expect move.fits(draft.size)
@@ -148,7 +151,7 @@ test "on a dare that's too long to search, the hints go back to its maker's move
   set_time_limit(120s)
   place = dare("12-6-a1-b2-c1-x3-x6-y3-y6-a2-b3-x3-x6-y3-y6-c2-x3-x6")
   draft = written("12-6-a1-c2-b2")
-  expect for_draft(place, draft) == Hint.go_back(1)
+  expect for_draft(place, draft) == Hint.stumped(1)
   expect_hints_to_finish(place, draft)
 }
 

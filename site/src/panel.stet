@@ -55,12 +55,20 @@ view Advice() {
       }
       some(:go_back(kept)) => {
         <p>"The scribe sees no way to make par from here."</p>
-        <button class="small" on.click={desk.rewind(kept)}>
-          "Take back {(desk.draft.moves.size - kept).with_noun("move", "moves")}"
-        </button>
+        <TakeBack kept={kept}/>
+      }
+      some(:stumped(kept)) => {
+        <p>"You may still make par, but the scribe only knows a way from further back."</p>
+        <TakeBack kept={kept}/>
       }
     }
   </div>
+}
+
+view TakeBack(kept: Size) {
+  <button class="small" on.click={desk.rewind(kept)}>
+    "Take back {(desk.draft.moves.size - kept).with_noun("move", "moves")}"
+  </button>
 }
 
 view Finished(puzzle: Puzzle, moves: Int) {

@@ -91,6 +91,7 @@ test "a hint offers to take back just the moves that lost par" {
   tab = open_tab("/")
   play(tab, "f4-e5-y3-x3")
   tab.click("Hint")
+  expect tab.has_text(role(:status), "no way to make par")
   tab.click("Take back 2 moves")
   expect tab.texts(css(".track .made")) == ["Ink F4", "Ink E5"]
 }

@@ -121,6 +121,8 @@ test "a hint that gave up doesn't say that par is lost" {
   play(tab, "d8")
   tab.click("Hint")
   expect not tab.has_text(role(:status), "no way to make par")
+  expect tab.has_text(role(:status), "You may still make par")
+    and tab.is_visible("Take back 1 move")
   play(tab, "d7-e6-y5-y4-f5-x3-y2-y6-c2")
   expect tab.is_visible("That’s par, and it earns the gold leaf.")
 }
