@@ -12,7 +12,7 @@ test "muting outlasts a reload" {
 }
 
 test "on a phone or a tablet, the whole page and its warning are in sight together" {
-  (width, height) = each((320, 640), (375, 700), (780, 370), (820, 1180))
+  (width, height) = each((320, 640), (375, 553), (375, 700), (568, 320), (780, 370), (820, 1180))
   tab = open_tab("/?page=carpet")
   tab.resize(width, height)
   play(tab, "b1")
