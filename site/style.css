@@ -78,7 +78,7 @@ main {
   grid-template:
     "stage heading" auto
     "stage panel" 1fr
-    / clamp(17rem, min(100dvh - 6rem, 62vw - 4rem), 56rem) min(22rem, 38vw);
+    / min(max(100dvh - 6rem, 17rem), 100dvh - 3rem, 62vw - 4rem, 56rem) min(22rem, 38vw);
   gap: 1.25rem min(3rem, 3vw);
   place-self: center;
   padding-bottom: 2rem;
@@ -117,7 +117,7 @@ main h2 {
   font-style: italic;
 }
 
-@media (max-width: 600px), (orientation: portrait) {
+@media (orientation: portrait) {
   .desk > header {
     min-height: 3rem;
     padding: 0 0.75rem;
@@ -145,6 +145,12 @@ main h2 {
     align-self: start;
   }
 
+  /* This leaves room for the heading above it and the warning below. */
+  .stage {
+    justify-self: center;
+    width: min(100%, 100dvh - 18.5rem);
+  }
+
   main h2 {
     margin: 0;
     font-size: 1.6rem;
@@ -156,7 +162,17 @@ main h2 {
   }
 }
 
-/* On a phone that's on its side, the warning needs the room more than the scribe's note does. */
+/* On a short screen, the warning needs the room more than the scribe's note does. */
+@media (max-height: 620px) and (orientation: portrait) {
+  .stage {
+    width: min(100%, 100dvh - 14.5rem);
+  }
+
+  .note {
+    display: none;
+  }
+}
+
 @media (max-height: 480px) and (orientation: landscape) {
   .desk > header {
     min-height: 3rem;

@@ -34,8 +34,8 @@ test "on a phone or a tablet, the whole page and its warning are in sight togeth
 // two blots make the longest warning.
 test "on a screen of any shape, the whole page and its warning are in sight together" {
   set_time_limit(120s)
-  tab = open_tab("/?page=window")
-  play(tab, "a1-d1")
+  tab = open_tab("/?page=wreath")
+  play(tab, "a1-b1")
   var cut_off = List<Text>()
   for width in [320, 360, 414, 480, 568, 600, 667, 820, 1366] {
     for height in [280, 320, 400, 454, 480, 481, 553, 620, 621, 700, 720, 1180] {

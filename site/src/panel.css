@@ -25,6 +25,7 @@
 
 .slip :is(button, a) {
   margin-top: 0.2rem;
+  white-space: normal;
 }
 
 .slip strong {
