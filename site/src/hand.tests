@@ -84,3 +84,15 @@ test "a second finger doesn't end a drag by lifting, and a pinch makes no move" 
   if is_pinch { tab.finger_up(finger: 2) }
   expect moves(tab) == if is_pinch { [] } else { ["Fold between rows 3 and 4"] }
 }
+
+test "a fold isn't previewed once its tab has gone with the paper" {
+  tab = open_tab("/?page=blank")
+  tab.type("Paper", "6 by 6")
+  tab.click("Undo")
+  tab.focus("Fold between columns F and G")
+  tab.press("ctrl+shift+z")
+  wait(100ms)
+
+  // The preview's dashed line would run down the grid's right edge.
+  expect List.filled_by(8, at => color_at(tab, 6, 6.0, 2.0 + 0.03 * F64(at))).all(it => it.g > 150)
+}
