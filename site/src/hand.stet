@@ -18,6 +18,9 @@ pub live aim = if @drag is some(held) and @has_dragged {
   @hovered
 }
 
+// Only a move that can be made on this paper is previewed.
+tested claim if @aim is some(move) { move.fits(desk.draft.size) }
+
 pub fn enter(move: Move) { @hovered = move }
 
 pub fn leave(move: Move) {
