@@ -73,6 +73,13 @@ task cancel_on_change {
   cancel()
 }
 
+// A square or a tab that goes with the paper never hears that it has been left.
+task forget_what_has_gone {
+  restart on desk.draft.size
+
+  if @hovered is some(move) and not move.fits(desk.draft.size) { @hovered = none }
+}
+
 // A button that's let go in another window is never reported.
 task cancel_on_blur {
   loop {
