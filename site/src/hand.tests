@@ -96,3 +96,10 @@ test "a fold isn't previewed once its tab has gone with the paper" {
   // The preview's dashed line would run down the grid's right edge.
   expect List.filled_by(8, at => color_at(tab, 6, 6.0, 2.0 + 0.03 * F64(at))).all(it => it.g > 150)
 }
+
+test "a drag with Ctrl held doesn't ink the square where it began" {
+  tab = open_tab("/")
+  tab.key_down("ctrl")
+  tab.drag("Ink B2", "Ink E2")
+  expect moves(tab).is_empty()
+}
