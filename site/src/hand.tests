@@ -103,3 +103,23 @@ test "a drag with Ctrl held doesn't ink the square where it began" {
   tab.drag("Ink B2", "Ink E2")
   expect moves(tab).is_empty()
 }
+
+// On a Mac, a press with Ctrl opens a menu.
+test "a click inks and a drag folds, whatever came before and whichever key but Ctrl is held" {
+  set_time_limit(120s)
+  tab = open_tab("/?page=blank")
+  var expected = List<Text>()
+  for key in ["ctrl", "shift", "alt", "meta"] {
+    // Each kind of gesture comes after each kind.
+    for is_drag in [false, false, true, true, false] {
+      tab.key_down(key)
+      if is_drag { tab.drag("Ink B2", "Ink E2") } else { tab.click("Ink B2") }
+      tab.key_up(key)
+      if key != "ctrl" {
+        expected.push(if is_drag { "Fold between columns C and D" } else { "Ink B2" })
+      }
+
+      expect moves(tab) == expected
+    }
+  }
+}
