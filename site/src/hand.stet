@@ -10,9 +10,9 @@ var hovered: Move? = none
 var drag: Drag? = none
 
 // A browser ends a drag with a click on the square where it began, and that mustn't ink it.
-var has_dragged = false
+var is_tap = true
 
-pub live aim = if @drag is some(held) and @has_dragged {
+pub live aim = if @drag is some(held) and not @is_tap {
   held.crease.map(it => Move.fold(it))
 } else {
   @hovered
@@ -33,9 +33,11 @@ pub fn play(move: Move) {
 }
 
 pub fn press(square: Square, event: PointerEvent) {
-  if event.button != 0 or event.ctrl { return }
-  @drag = Drag { pointer: event.id, from: square }
-  @has_dragged = false
+  if event.button != 0 { return }
+
+  // On a Mac, Ctrl opens a menu. So that press starts no drag, and its click inks nothing.
+  @drag = if event.ctrl { none } else { Drag { pointer: event.id, from: square } }
+  @is_tap = not event.ctrl
 }
 
 // The event has to be measured against the whole grid.
@@ -44,7 +46,7 @@ pub fn follow(event: PointerEvent) {
   if held.pointer != event.id { return }
   size = desk.draft.size
   (x, y) = (event.x / event.width * F64(size), event.y / event.height * F64(size))
-  if gesture.has_left(held.from, x, y) { @has_dragged = true }
+  if gesture.has_left(held.from, x, y) { @is_tap = false }
   @drag = Drag { ..held, crease: gesture.crease_for(held.from, x, y, size) }
 }
 
@@ -58,12 +60,12 @@ pub fn release(event: PointerEvent) {
 pub fn cancel() {
   if @drag is none { return }
   @drag = none
-  @has_dragged = true
+  @is_tap = false
 }
 
 // A click that comes from the keyboard has a count of 0.
 pub fn click(square: Square, event: PointerEvent) {
-  if event.click_count == 0 or not @has_dragged { play(:ink(square)) }
+  if event.click_count == 0 or @is_tap { play(:ink(square)) }
 }
 
 // Back or a shortcut can change the page in the middle of a drag.
