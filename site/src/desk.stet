@@ -1,7 +1,6 @@
 // The page that's on the desk, and the moves that have been made on it.
 import router
 import storage
-import extra/undo { History }
 import widgets/toasts
 import ./book { Folio }
 import ./draft { Draft }
@@ -14,6 +13,7 @@ import ./progress { Progress }
 import ./puzzle { Verdict }
 import ./sheet { Freshness, Move }
 import ./sound
+import ./steps { Steps }
 
 live saved = storage.slot("before-the-ink-dries", Progress())
 pub live progress = @saved.value
@@ -25,11 +25,11 @@ live sketch =
 pub var place = asked_for() else bookmark()
 pub live puzzle = @place.puzzle()
 pub var draft = first_draft()
-pub var history = History<Draft>.new()
+pub var steps = Steps()
 pub var hint: Hint? = none
 
-// The blank page's history waits here while another page is on the desk.
-var sketch_history = History<Draft>.new()
+// The blank page's steps wait here while another page is on the desk.
+var sketch_steps = Steps()
 
 pub live sheet = @draft.sheet()
 pub live verdict = @puzzle?.verdict(@sheet) else Verdict.unfinished
@@ -76,26 +76,26 @@ task follow_address {
 
 fn open(take next: Place) {
   if next == @place { return }
-  if @place is :blank { @sketch_history = @history }
+  if @place is :blank { @sketch_steps = @steps }
   @place = next
   @draft = first_draft()
-  @history = if @place is :blank { @sketch_history } else { History<Draft>.new() }
+  @steps = if @place is :blank { @sketch_steps } else { Steps() }
   tidy()
 }
 
 // The steps that this tab could undo go too, since they'd erase the other tab's work.
 fn follow_other_tab() {
-  @sketch_history.clear()
+  @sketch_steps = Steps()
   if @place is not :blank { return }
   @draft = first_draft()
-  @history.clear()
+  @steps = Steps()
   tidy()
 }
 
 pub fn play(move: Move) {
   if @verdict == :finished { return }
   (before, verdict_before) = (@sheet, @verdict)
-  @history.change(edit @draft, it => it.moves.push(move))
+  @steps.change(edit @draft, Draft { ..@draft, moves: @draft.moves + [move] })
   settle()
   motion.show(before, move)
   if @verdict == :finished and @place is :folio(folio) { record(folio, @draft) }
@@ -106,21 +106,21 @@ fn record(folio: Folio, finished: Draft) { @saved.change(it => it.record(folio, 
 
 // Takes back all but the first `count` moves. This is a single step, which can itself be undone.
 pub fn rewind(count: Size) {
-  @history.change(edit @draft, it => it.moves.truncate(count))
+  @steps.change(edit @draft, @draft.rewound(count))
   settle()
 }
 
 pub fn undo() {
-  if @history.undo(edit @draft) { settle() }
+  if @steps.undo(edit @draft) { settle() }
 }
 
 pub fn redo() {
-  if @history.redo(edit @draft) { settle() }
+  if @steps.redo(edit @draft) { settle() }
 }
 
 // Replaces the blank page with a clean one.
 pub fn change_paper(size: PageSize, fresh: Freshness) {
-  @history.change(edit @draft, it => it = Draft { size, fresh })
+  @steps.change(edit @draft, Draft { size, fresh })
   settle()
 }
 

@@ -8,8 +8,8 @@ with test_tabs
 type Step = make(Move) | undo | restart | paper(PageSize) | reload | leave
 type Seat = left | right
 
-// There's one blank page, however many tabs show it. Only the tab that changed it last can undo.
-// A tab that's `away` is on a page of the book, and its next step is to come back.
+// There's one blank page, however many tabs show it. Only the tab that changed it last has steps
+// of its own. A tab that's `away` is on a page of the book, and its next step is to come back.
 data Model {
   page: Draft = Draft { size: 8, fresh: 4 },
   earlier: List<Draft> = [],
@@ -24,7 +24,9 @@ fn Model.change(edit self, seat: Seat, take page: Draft) {
   @earlier.push(replace(edit @page, page))
 }
 
-fn Model.can_undo(self, seat: Seat) -> Bool { seat == @author and not @earlier.is_empty() }
+fn Model.has_steps(self, seat: Seat) -> Bool { seat == @author and not @earlier.is_empty() }
+
+fn Model.can_undo(self, seat: Seat) -> Bool { @has_steps(seat) or not @page.moves.is_empty() }
 
 fn Model.take_step(edit self, seat: Seat, tab: BrowserTab, step: Step) {
   if @away.has(seat) {
@@ -40,6 +42,8 @@ fn Model.take_step(edit self, seat: Seat, tab: BrowserTab, step: Step) {
     }
     :undo => if @can_undo(seat) {
       tab.click("Undo")
+      if not @has_steps(seat) { @earlier = [@page.rewound(@page.moves.size - 1)] }
+      @author = seat
       @page = @earlier.pop() else panic("there's a step to undo")
     }
     :restart => if not @page.moves.is_empty() {

@@ -87,10 +87,10 @@ view Finished(puzzle: Puzzle, moves: Int) {
 
 view Controls() {
   <div class="controls">
-    <button disabled={not desk.history.can_undo()} on.click={desk.undo()}>
+    <button disabled={not desk.steps.can_undo(desk.draft)} on.click={desk.undo()}>
       <Icon name={icons.undo_2}/>"Undo"
     </button>
-    <button disabled={not desk.history.can_redo()} on.click={desk.redo()}>
+    <button disabled={not desk.steps.can_redo()} on.click={desk.redo()}>
       <Icon name={icons.redo_2}/>"Redo"
     </button>
     <button disabled={desk.draft.moves.is_empty()} on.click={desk.rewind(0)}>

@@ -107,13 +107,26 @@ test "Undo brings back a page whose paper was changed, after a look at the book"
   expect state_of(tab, "A8") == "ink, wet for 3"
 }
 
-test "a tab that comes back to the blank page can't undo what another has drawn since" {
+test "a tab that comes back to the blank page has lost its own steps, if another has drawn since" {
   (first, second) = (open_tab("/?page=blank"), open_tab("/?page=blank"))
   play(first, "a1")
   first.click("Try it yourself")
   play(second, "h8")
   first.back()
-  expect first.texts(css(".track .made")) == ["Ink A1", "Ink H8"] and first.is_disabled("Undo")
+  expect first.texts(css(".track .made")) == ["Ink A1", "Ink H8"]
+  first.click("Undo")
+  expect first.texts(css(".track .made")) == ["Ink A1"]
+}
+
+test "after a reload, Undo takes back the blank page's last move, but not a Restart" {
+  tab = open_tab("/?page=blank")
+  play(tab, "b1-a2-x2-x4-y4-h8")
+  tab.reload()
+  tab.click("Undo")
+  expect state_of(tab, "H8") == "blank" and tab.count(css(".spot[aria-description*=ink]")) == 16
+  tab.click("Restart")
+  tab.reload()
+  expect tab.count(css(".spot[aria-description=blank]")) == 64 and tab.is_disabled("Undo")
 }
 
 test "a hint that gave up doesn't say that par is lost" {
