@@ -12,6 +12,7 @@ import ./places { Place }
 import ./progress { Progress }
 import ./puzzle { Verdict }
 import ./sheet { Freshness, Move }
+import ./shelf
 import ./sound
 import ./steps { Steps }
 
@@ -19,8 +20,13 @@ live saved = storage.slot("before-the-ink-dries", Progress())
 pub live progress = @saved.value
 
 // What was last on the blank page, in the notation for drafts.
-live sketch =
-  storage.slot<Text>("before-the-ink-dries-sketch", "", on.outside_change: follow_other_tab())
+live sketch = storage.slot<Text>(
+  "before-the-ink-dries-sketch",
+  "",
+  on.outside_change: forget(Place.blank.name()),
+)
+
+live other_tabs = storage.watch(shelf.prefix, on.outside_change: follow_shelf())
 
 pub var place = asked_for() else bookmark()
 pub live puzzle = @place.puzzle()
@@ -28,8 +34,8 @@ pub var draft = first_draft()
 pub var steps = Steps()
 pub var hint: Hint? = none
 
-// The blank page's steps wait here while another page is on the desk.
-var sketch_steps = Steps()
+// The other pages that this tab has had on the desk wait here, by name, with its steps on them.
+var set_aside = Map<Text, (Draft, Steps)>()
 
 pub live sheet = @draft.sheet()
 pub live verdict = @puzzle?.verdict(@sheet) else Verdict.unfinished
@@ -50,12 +56,19 @@ tested claim if @verdict == :finished and @place is :folio(folio) {
 // The blank page on the desk is the saved one, so saving the next move can't erase anything else.
 tested claim if @place is :blank { @draft == first_draft() }
 
+// So is a puzzle, unless it's finished or the browser wouldn't save it.
+tested claim if @puzzle is not none
+    and @verdict != :finished
+    and not shelf.unsaved.has(@place.name()) {
+  @draft == first_draft()
+}
+
 fn asked_for() -> Place? { places.named(try router.query("page")) }
 
 fn bookmark() -> Place { :folio(@progress.bookmark()) }
 
 fn first_draft() -> Draft {
-  if @puzzle is some(chosen) { return chosen.start() }
+  if @puzzle is some(chosen) { return shelf.draft_for(@place.name(), chosen) }
   notation.read(@sketch.value) else Draft { size: 8, fresh: 4 }
 }
 
@@ -76,20 +89,25 @@ task follow_address {
 
 fn open(take next: Place) {
   if next == @place { return }
-  if @place is :blank { @sketch_steps = @steps }
+  if @verdict != :finished { @set_aside[@place.name()] = (@draft, @steps) }
   @place = next
-  @draft = first_draft()
-  @steps = if @place is :blank { @sketch_steps } else { Steps() }
+  lay_out()
+}
+
+fn lay_out() {
+  (@draft, @steps) = @set_aside.swap_remove(@place.name()) else (first_draft(), Steps())
   tidy()
 }
 
-// The steps that this tab could undo go too, since they'd erase the other tab's work.
-fn follow_other_tab() {
-  @sketch_steps = Steps()
-  if @place is not :blank { return }
-  @draft = first_draft()
-  @steps = Steps()
-  tidy()
+// This is for a page that was changed from elsewhere. The steps that this tab could undo go too,
+// since they'd erase another tab's work.
+fn forget(name: Str) {
+  @set_aside.swap_remove(name)
+  if name == @place.name() { lay_out() }
+}
+
+fn follow_shelf() {
+  for name in shelf.catch_up() { forget(name) }
 }
 
 pub fn play(move: Move) {
@@ -131,7 +149,8 @@ pub fn ask_for_hint() {
 // This follows every change that the player makes to the draft.
 fn settle() {
   tidy()
-  if @place is :blank { @sketch.set(notation.write(@draft)) }
+  if @place is :blank { return @sketch.set(notation.write(@draft)) }
+  shelf.keep(@place.name(), if @verdict == :finished { @draft.rewound(0) } else { @draft })
 }
 
 // Clears away what was showing about the old draft.

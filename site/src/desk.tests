@@ -15,6 +15,7 @@ data Model {
   earlier: List<Draft> = [],
   author: Seat = :left,
   away: Set<Seat> = Set(),
+  has_inked_tulip: Bool = false,
 }
 
 fn Model.change(edit self, seat: Seat, take page: Draft) {
@@ -61,8 +62,9 @@ fn Model.take_step(edit self, seat: Seat, tab: BrowserTab, step: Step) {
     :leave => {
       tab.click("The book")
       tab.click(css("dialog strong", text: "5. Tulip"))
-      expect tab.is_disabled("Undo")
-      tab.click("Ink C2")
+      expect tab.is_enabled("Undo") == @has_inked_tulip
+      if not @has_inked_tulip { tab.click("Ink C2") }
+      @has_inked_tulip = true
       @away.add(seat)
     }
   }

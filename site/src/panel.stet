@@ -15,7 +15,8 @@ pub view Panel() {
       <Controls/>
       <Tally puzzle={puzzle}/>
       <Track par={puzzle.par()}/>
-      <Candle moves={desk.draft.moves.size} par={puzzle.par()}/>
+      // Each page has its own candle, so that opening one doesn't burn it down as a move would.
+      <Candle key={desk.place.name()} moves={desk.draft.moves.size} par={puzzle.par()}/>
     } else {
       <div class="slip"><workshop.Daring/></div>
       <Controls/>

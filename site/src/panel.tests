@@ -107,13 +107,13 @@ test "the candle burns down with each move, and goes out after par" {
   expect tab.count(css(".candle.out")) == 1
 }
 
-test "a reload starts a puzzle over, and leaves the blank page's moves alone" {
+test "a reload keeps a puzzle's moves, and leaves the blank page's moves alone" {
   tab = open_tab("/?page=blank")
   play(tab, "h8")
   tab.visit("/?page=garden")
   play(tab, "a1-x2")
   tab.reload()
-  expect tally(tab) == "0 5 16 4"
+  expect tally(tab) == "2 5 14 4"
   tab.click("Blank page")
   expect tab.texts(css(".track .made")) == ["Ink H8"]
 }

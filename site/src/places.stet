@@ -20,9 +20,10 @@ pub fn Place.puzzle(self) -> Puzzle? {
   }
 }
 
-pub fn Place.address(self) -> Href { "?page={@name_in_address()}" }
+pub fn Place.address(self) -> Href { "?page={@name()}" }
 
-fn Place.name_in_address(self) -> Text {
+// No two pages have the same name.
+pub fn Place.name(self) -> Text {
   match self {
     :folio(folio) => folio.name
     :dare(puzzle) => notation.write(puzzle.solution)

@@ -1,5 +1,6 @@
 // How the page tests make moves and read the board.
 import test_tabs { BrowserTab, TestColor, css }
+import ./book { Folio }
 import ./notation
 import ./wording
 
@@ -50,3 +51,22 @@ fn look_of(color: TestColor) -> Text {
 
 // The moves made, par, the squares left to fill, and how long the ink stays wet.
 pub fn tally(tab: BrowserTab) -> Text { tab.texts(css(".tally dd")).join(" ") }
+
+// How many squares say this of themselves, such as "dry ink".
+pub fn count_of(tab: BrowserTab, state: Str) -> Int {
+  tab.count(css(".spot[aria-description='{state}']"))
+}
+
+// Goes to a page of the book without a reload.
+pub fn turn_to(tab: BrowserTab, folio: Folio) {
+  tab.click("The book")
+  tab.click(css("dialog strong", text: "{folio.number()}. {folio.title}"))
+}
+
+// What the book says under a page, such as "Gold, in 5".
+pub fn score_of(tab: BrowserTab, folio: Folio) -> Text {
+  tab.click("The book")
+  score = tab.texts(css("dialog small"))[Int(folio)]
+  tab.click("Close")
+  score
+}
