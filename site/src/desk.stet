@@ -150,7 +150,10 @@ pub fn ask_for_hint() {
 fn settle() {
   tidy()
   if @place is :blank { return @sketch.set(notation.write(@draft)) }
-  shelf.keep(@place.name(), if @verdict == :finished { @draft.rewound(0) } else { @draft })
+  shelf.keep(@place, if @verdict == :finished { @draft.rewound(0) } else { @draft })
+
+  // That may have dropped a dare which this tab has set aside.
+  follow_shelf()
 }
 
 // Clears away what was showing about the old draft.

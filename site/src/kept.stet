@@ -1,7 +1,12 @@
-// Which of a puzzle's moves are kept, and what it opens with.
+// Which moves are kept, and what a puzzle opens with.
 import ./draft { Draft }
 import ./notation
 import ./puzzle { Puzzle }
+
+pub const most_dares = 10
+
+// Of two dares, the one whose moves changed later has the higher turn.
+pub data KeptDare { name: Text, turn: Size }
 
 // It has a move, its moves are on the puzzle's own paper, and none of them reaches a finish. It may
 // be blotted.
@@ -34,4 +39,20 @@ pub fn reopened(puzzle: Puzzle, text: Str) -> Draft {
 
   if notation.read(text) is some(draft) and is_half_played(puzzle, draft) { return draft }
   puzzle.start()
+}
+
+// Which of the other half-played dares make way for the one that has just been played.
+pub fn dares_to_drop(others: [KeptDare]) -> List<KeptDare> {
+  // Nine of them stay, or all if there are fewer.
+  claim others.size - result.size == min(others.size, 9)
+
+  // None goes while an older one stays.
+  claim every dropped in result {
+    others.has(dropped)
+      and every other in others { result.has(other) or dropped.turn <= other.turn }
+  }
+
+  var oldest = others.sorted_by(dare => dare.turn)
+  oldest.truncate(max(others.size + 1 - most_dares, 0))
+  oldest
 }

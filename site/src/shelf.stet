@@ -2,16 +2,17 @@
 // one nor two tabs' saves at the same moment can touch another.
 import json { Json }
 import widgets/toasts
+import ./book { Folio }
 import ./draft { Draft }
-import ./kept
+import ./kept { KeptDare }
 import ./notation
+import ./places { Place }
 import ./puzzle { Puzzle }
 
-// A key is this, and then the page's name.
 pub const prefix = "before-the-ink-dries-kept/"
 
-// `draft` is in the notation for drafts.
-data Entry { draft: Text }
+// `draft` is in the notation for drafts. Only a dare has a turn.
+data Entry { draft: Text, turn: Size = 0 }
 Entry is Json { is_saved = true }
 
 // The text that's stored for each page, as this tab last saw it.
@@ -19,6 +20,8 @@ var seen = stored()
 
 // The pages whose latest moves the browser wouldn't save.
 pub var unsaved = Set<Text>()
+
+fn key_of(name: Str) -> Text { "{prefix}{name}" }
 
 fn stored() -> Map<Text, Text> {
   var found = Map<Text, Text>()
@@ -30,20 +33,49 @@ fn stored() -> Map<Text, Text> {
   found
 }
 
-pub fn draft_for(name: Str, puzzle: Puzzle) -> Draft {
-  text = @seen.get(name) else return puzzle.start()
-  entry = json.try_decode<Entry>(text) else return puzzle.start()
+pub fn draft_for(name: Str, puzzle: Puzzle) -> Draft { reopened(puzzle, @seen.get(name)) }
+
+fn reopened(puzzle: Puzzle, text: Str?) -> Draft {
+  entry = json.try_decode<Entry>(text else return puzzle.start()) else return puzzle.start()
   kept.reopened(puzzle, entry.draft)
 }
 
-// Nothing is stored for a clean page.
-pub fn keep(name: Str, draft: Draft) {
-  entry = Entry { draft: notation.write(draft) }
-  save(name, if draft.moves.is_empty() { none } else { json.encode(entry) })
+// Nothing is stored for a clean page, so it takes no dare's place.
+pub fn keep(place: Place, draft: Draft) {
+  name = place.name()
+  if draft.moves.is_empty() {
+    save(name, none)
+  } else if place is :dare(_) {
+    keep_dare(name, draft)
+  } else {
+    save(name, Entry { draft: notation.write(draft) })
+  }
 }
 
-fn save(name: Str, text: Str?) {
-  if not Storage.set(:local, "{prefix}{name}", text) {
+fn keep_dare(name: Str, draft: Draft) {
+  texts = stored()
+  var others = List<KeptDare>()
+  for other, text in texts {
+    if other == name or Folio.from_name(other) is not none { continue }
+    others.push(KeptDare { name: other, turn: (json.try_decode<Entry>(text) else continue).turn })
+  }
+
+  // Only an edit by hand can use up the turns, and then the dares tie.
+  latest = others.map(dare => dare.turn).max() else 0
+  save(name, Entry { draft: notation.write(draft), turn: Size.of(latest + 1) else latest })
+  if @unsaved.has(name) or others.size < kept.most_dares { return }
+
+  // One whose moves would be ignored doesn't count. Playing them all out is left until it matters.
+  others.retain(
+    dare => places.named(dare.name) is some(:dare(puzzle))
+      and not reopened(puzzle, texts.get(dare.name)).moves.is_empty()
+  )
+  for dare in kept.dares_to_drop(others) { _ = Storage.set(:local, key_of(dare.name), none) }
+}
+
+fn save(name: Str, entry: Entry?) {
+  text = entry.map(it => json.encode(it))
+  if not Storage.set(:local, key_of(name), text) {
     if @unsaved.is_empty() {
       toasts.show(
         "This browser wouldn’t save your moves, so a reload will lose them.",
@@ -59,7 +91,8 @@ fn save(name: Str, text: Str?) {
   if text is some(written) { @seen[name] = written } else { @seen.swap_remove(name) }
 }
 
-// Reads the browser's storage again, and names each page that has been changed since it was seen.
+// Reads the browser's storage again, and names each page that has been changed or dropped since it
+// was seen.
 pub fn catch_up() -> List<Text> {
   before = replace(edit @seen, stored())
   names = before.keys() + @seen.keys().filter(name => not before.has(name))

@@ -154,3 +154,109 @@ test "a puzzle keeps its moves while the browser has no room to save them, and s
   tab.reload()
   expect tally(tab) == "4 5 6 4"
 }
+
+fn dare(column: Str) -> Text { "12-4-{column}1-{column}2" }
+
+fn begin_dares(tab: BrowserTab, columns: Str) {
+  for column in columns.chars {
+    tab.visit("/?page={dare("{column}")}")
+    play(tab, "{column}1")
+  }
+}
+
+// The columns whose dares have something stored.
+fn stored_dares(tab: BrowserTab) -> Text {
+  var columns = ""
+  for column in "abcdefghijkl".chars {
+    key = "before-the-ink-dries-kept/{dare("{column}")}"
+    if tab.stored(:local, key) is not none { columns.push_char(column) }
+  }
+
+  columns
+}
+
+test "an eleventh dare drops the oldest, and no page of the book" {
+  set_time_limit(120s)
+  tab = open_tab("/?page=wreath")
+  play(tab, "c1")
+  begin_dares(tab, "abcdefghijk")
+  tab.visit("/?page={dare("l")}")
+  for column in "abcdefghijk".chars {
+    tab.visit("/?page={dare("{column}")}")
+    expect tally(tab) == if column == 'a' { "0 2 2 4" } else { "1 2 1 4" }
+  }
+
+  tab.visit("/?page=wreath")
+  expect tally(tab) == "1 5 11 4"
+}
+
+test "dares are dropped by when their moves last changed, and only half-played ones count" {
+  set_time_limit(120s)
+  tab = open_tab("/")
+  begin_dares(tab, "jihgfedcba")
+
+  // J is played again, I is only opened, and a dare of one move is finished without being kept.
+  begin_dares(tab, "j")
+  tab.visit("/?page={dare("i")}")
+  tab.visit("/?page=2-1-a1")
+  play(tab, "a1")
+  expect stored_dares(tab) == "abcdefghij"
+  begin_dares(tab, "k")
+  expect stored_dares(tab) == "abcdefghjk"
+
+  // K gives up its place, and takes H's when it's half-played again.
+  other = open_tab("/")
+  if each(true, false) { play(tab, "k2") } else { tab.click("Restart") }
+  begin_dares(other, "l")
+  expect stored_dares(tab) == "abcdefghjl"
+  tab.click("Undo")
+  expect stored_dares(tab) == "abcdefgjkl"
+}
+
+// These are B to J, in that order, and all later than a dare that has been played once.
+fn keep_nine_dares(tab: BrowserTab) {
+  for at, column in ["b", "c", "d", "e", "f", "g", "h", "i", "j"] {
+    entry = "\{\"draft\":\"12-4-{column}1\",\"turn\":{at + 2}}"
+    tab.store(:local, "before-the-ink-dries-kept/{dare(column)}", entry)
+  }
+}
+
+test "a dropped dare is clean in every tab that had it" {
+  tab = open_tab("/?page=blank")
+  tab.type("Paper", "12 by 12")
+  play(tab, "a1-a2")
+  tab.click("Try it yourself")
+  play(tab, "a1")
+  other = open_tab("/?page={dare("a")}")
+  expect tally(other) == "1 2 1 4"
+  keep_nine_dares(tab)
+  tab.click("Blank page")
+  play(tab, "a3")
+  tab.click("Try it yourself")
+  play(tab, "a3")
+  for _ in 0..2 { tab.back() }
+  for shown in [tab, other] {
+    expect tally(shown) == "0 2 2 4" and shown.is_disabled("Undo")
+  }
+}
+
+test "a dare whose kept moves are ignored takes no other's place" {
+  tab = open_tab("/")
+  keep_nine_dares(tab)
+  entry =
+    each("?", `{"draft":"12-4-a1-a2","turn":99}`, `{"draft":"4-4-a1","turn":72057594037927936}`)
+  tab.store(:local, "before-the-ink-dries-kept/{dare("a")}", entry)
+  begin_dares(tab, "k")
+  expect stored_dares(tab) == "abcdefghijk"
+  begin_dares(tab, "l")
+  expect stored_dares(tab) == "acdefghijkl"
+}
+
+test "a dare that can't be saved drops no other" {
+  tab = open_tab("/")
+  keep_nine_dares(tab)
+  begin_dares(tab, "a")
+  tab.set_storage_full(true)
+  begin_dares(tab, "k")
+  expect stored_dares(tab) == "abcdefghij"
+}
