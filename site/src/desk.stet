@@ -28,6 +28,10 @@ live sketch = storage.slot<Text>(
 
 live other_tabs = storage.watch(shelf.prefix, on.outside_change: follow_shelf())
 
+// A dare of one move goes from clean to finished with nothing kept, so the shelf can't show other
+// tabs every finish. This has the page's name, and a count so that the next finish differs.
+live last_finish = storage.slot<(Text, u8)>("before-the-ink-dries-finish", ("", 0), on.outside_change: forget(@last_finish.value.0))
+
 pub var place = asked_for() else bookmark()
 pub live puzzle = @place.puzzle()
 pub var draft = first_draft()
@@ -150,7 +154,12 @@ pub fn ask_for_hint() {
 fn settle() {
   tidy()
   if @place is :blank { return @sketch.set(notation.write(@draft)) }
-  shelf.keep(@place, if @verdict == :finished { @draft.rewound(0) } else { @draft })
+  if @verdict == :finished {
+    shelf.keep(@place, @draft.rewound(0))
+    @last_finish.set((@place.name(), @last_finish.value.1 +% 1))
+  } else {
+    shelf.keep(@place, @draft)
+  }
 
   // That may have dropped a dare which this tab has set aside.
   follow_shelf()

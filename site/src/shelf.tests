@@ -260,3 +260,25 @@ test "a dare that can't be saved drops no other" {
   begin_dares(tab, "k")
   expect stored_dares(tab) == "abcdefghij"
 }
+
+test "a finish in one move leaves the other tabs clean too, though nothing was ever kept" {
+  (first, second) = (open_tab("/?page=2-1-a1"), open_tab("/?page=2-1-a1"))
+  play(first, "b1")
+  first.click("Undo")
+  for (finisher, other) in [(second, first), (first, second), (second, first)] {
+    play(finisher, "a1")
+    expect finisher.is_visible("Finished in 1 move.") and tally(other) == "0 1 1 1"
+    expect other.is_disabled("Undo") and other.is_disabled("Redo")
+  }
+}
+
+test "playing one page leaves another tab's finish, hint and steps alone" {
+  (finished, hinted) = (open_tab("/?page=wreath"), open_tab("/?page=garden"))
+  play(finished, "c1-b2-a3-x3-y3")
+  play(hinted, "a1-a4")
+  hinted.click("Undo")
+  hinted.click("Hint")
+  play(open_tab("/?page=beetle"), "c3-a1-b2-x3-y3")
+  expect finished.is_visible("Finished in 5 moves.")
+  expect hinted.is_visible("Ink A4.") and hinted.is_enabled("Redo")
+}
