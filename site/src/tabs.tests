@@ -1,0 +1,108 @@
+// Two tabs play several puzzles at random, and are compared with a plain model of what's kept.
+import random
+import test_tabs { BrowserTab, css, open_tab, role }
+import ./draft { Draft }
+import ./helpers { ink }
+import ./places { Place }
+import ./player { turn_to }
+import ./puzzle { Puzzle }
+import ./wording
+
+with test_tabs
+
+// The first dare has the pattern of Laurel Wreath.
+const pages: List<Text> = ["wreath", "garden", "6-4-c1-b2-a3-x3-y3", "2-1-a1-b2"]
+
+fn place_of(page: Int) -> Place {
+  places.named(pages[page]) else panic("the page is misspelled")
+}
+
+fn puzzle_of(page: Int) -> Puzzle { place_of(page).puzzle() else panic("it's a puzzle") }
+
+// Every draft that Undo and Redo can reach, and the one that's showing.
+data Timeline { drafts: List<Draft>, now: Int }
+
+data Seat { tab: BrowserTab, page: Int = 0, timelines: Map<Int, Timeline> = Map() }
+data Model { seats: List<Seat>, kept: Map<Int, Draft> = Map() }
+
+fn Model.timeline(self, seat: Int) -> Timeline {
+  page = @seats[seat].page
+  if @seats[seat].timelines.get(page) is some(own) { return own }
+  draft = @kept.get(page) else puzzle_of(page).start()
+  drafts = List.filled_by(draft.moves.size + 1, count => draft.rewound(count))
+  Timeline { drafts, now: draft.moves.size }
+}
+
+fn Model.show(edit self, seat: Int, take timeline: Timeline) {
+  (page, draft) = (@seats[seat].page, timeline.drafts[timeline.now])
+  @kept[page] = if puzzle_of(page).is_finished_by(draft) { draft.rewound(0) } else { draft }
+  @seats[1 - seat].timelines.swap_remove(page)
+  @seats[seat].timelines[page] = timeline
+}
+
+fn Model.change(edit self, seat: Int, take next: Draft) {
+  Timeline { drafts, now } = @timeline(seat)
+  @show(seat, Timeline { drafts: drafts[..now + 1] + [next], now: now + 1 })
+}
+
+fn Model.take_step(edit self, seat: Int, edit rng: random.Rng) {
+  (tab, page) = (@seats[seat].tab, @seats[seat].page)
+  Timeline { drafts, now } = @timeline(seat)
+  (puzzle, draft) = (puzzle_of(page), drafts[now])
+  is_finished = puzzle.is_finished_by(draft)
+  match rng.below(16) {
+    0..=6 => if not is_finished {
+      // Most moves are the solution's, so that some pages get finished.
+      next = puzzle.solution.moves[draft.moves.size % puzzle.par()]
+      move = if rng.below(8) == 0 { ink(1, 0) } else { next }
+      tab.click(wording.move_label(move))
+      @change(seat, Draft { ..draft, moves: draft.moves + [move] })
+    }
+    7..=9 => if now > 0 {
+      tab.click("Undo")
+      @show(seat, Timeline { drafts, now: now - 1 })
+    }
+    10 | 11 => if now < drafts.size - 1 {
+      tab.click("Redo")
+      @show(seat, Timeline { drafts, now: now + 1 })
+    }
+    12 => if not draft.moves.is_empty() {
+      tab.click("Restart")
+      @change(seat, draft.rewound(0))
+    }
+    else => {
+      next = rng.below(pages.size)
+      if next != page and place_of(next) is :folio(folio) {
+        turn_to(tab, folio)
+        if is_finished { @seats[seat].timelines.swap_remove(page) }
+      } else {
+        tab.visit("/?page={pages[next]}")
+        @seats[seat].timelines.clear()
+      }
+
+      @seats[seat].page = next
+    }
+  }
+}
+
+test "every tab shows each puzzle as its moves left it, and no other puzzle's play changes it" {
+  set_time_limit(120s)
+  page = each(0, 3)
+  var rng = random.new(page), seat = 0
+  var model = Model {
+    seats: List.filled_by(2, _ => Seat { tab: open_tab("/?page={pages[page]}"), page }),
+  }
+
+  for _ in 0..70 {
+    if rng.below(4) == 0 { seat = 1 - seat }
+    model.take_step(seat, edit rng)
+    for at, shown in model.seats {
+      Timeline { drafts, now } = model.timeline(at)
+      verdict = puzzle_of(shown.page).verdict(drafts[now].sheet())
+      expect shown.tab.texts(css(".track .made")) == drafts[now].moves.map(wording.move_label)
+      expect shown.tab.count(role(:alert)) == if verdict == :blotted { 1 } else { 0 }
+      expect shown.tab.is_enabled("Undo") == (now > 0)
+      expect shown.tab.is_enabled("Redo") == (now < drafts.size - 1)
+    }
+  }
+}
