@@ -1,4 +1,5 @@
 // The page that's on the desk, and the moves that have been made on it.
+import json { Json }
 import router
 import storage
 import widgets/toasts
@@ -28,9 +29,13 @@ live sketch = storage.slot<Text>(
 
 live other_tabs = storage.watch(shelf.prefix, on.outside_change: follow_shelf())
 
+// The count makes a finish differ from the one before, if that was of the same page.
+data Finish { page: Text = "", count: u8 = 0 }
+Finish is Json
+
 // A dare of one move goes from clean to finished with nothing kept, so the shelf can't show other
-// tabs every finish. This has the page's name, and a count so that the next finish differs.
-live last_finish = storage.slot<(Text, u8)>("before-the-ink-dries-finish", ("", 0), on.outside_change: forget(@last_finish.value.0))
+// tabs every finish.
+live last_finish = storage.slot<Finish>("before-the-ink-dries-finish", Finish {}, on.outside_change: forget(@last_finish.value.page))
 
 pub var place = asked_for() else bookmark()
 pub live puzzle = @place.puzzle()
@@ -156,7 +161,7 @@ fn settle() {
   if @place is :blank { return @sketch.set(notation.write(@draft)) }
   if @verdict == :finished {
     shelf.keep(@place, @draft.rewound(0))
-    @last_finish.set((@place.name(), @last_finish.value.1 +% 1))
+    @last_finish.set(Finish { page: @place.name(), count: @last_finish.value.count +% 1 })
   } else {
     shelf.keep(@place, @draft)
   }
