@@ -10,11 +10,15 @@ import ./hand
 import ./keys
 import ./panel { Panel }
 import ./places { Place }
+import ./progress { Progress }
 import ./rules { Rules }
 import ./sound
 
 // With this, the release can be served from any folder.
 const config = site.Config { base: "./" }
+
+// Only a move records a score, so opening a page never does.
+claim never uses Progress.record except [desk.play]
 
 type Overlay = contents | rules
 

@@ -35,7 +35,11 @@ Finish is Json
 
 // A dare of one move goes from clean to finished with nothing kept, so the shelf can't show other
 // tabs every finish.
-live last_finish = storage.slot<Finish>("before-the-ink-dries-finish", Finish {}, on.outside_change: forget(@last_finish.value.page))
+live last_finish = storage.slot<Finish>(
+  "before-the-ink-dries-finish",
+  Finish {},
+  on.outside_change: forget(@last_finish.value.page),
+)
 
 pub var place = asked_for() else bookmark()
 pub live puzzle = @place.puzzle()

@@ -41,6 +41,11 @@ pub fn reopened(puzzle: Puzzle, text: Str) -> Draft {
   puzzle.start()
 }
 
+// A kept page comes back with the same paper and moves, and so with every mark as wet as it was.
+pub proof fn comes_back(puzzle: Puzzle, draft: Draft) {
+  claim if is_half_played(puzzle, draft) { reopened(puzzle, notation.write(draft)) == draft }
+}
+
 // Which of the other half-played dares make way for the one that has just been played.
 pub fn dares_to_drop(others: [KeptDare]) -> List<KeptDare> {
   // Nine of them stay, or all if there are fewer.

@@ -11,13 +11,32 @@ pub fn column_name(column: Position) -> Text { "{Char(column_letters[column])}".
 // Squares are named as in a spreadsheet, so A1 is at the top left.
 pub fn square_name(square: Square) -> Text { "{column_name(square.column)}{square.row + 1}" }
 
+// Whether the text's words read as this draft's paper, and then as its moves.
+spec fn spells(text: [u8], draft: Draft) -> Bool {
+  words = text.parts('-')
+  words.size == draft.moves.size + 2
+    and words[0].to_int() == draft.size
+    and words[1].to_int() == draft.fresh
+    and every at, move in draft.moves { read_move(words[at + 2]) == move }
+}
+
 pub fn write(draft: Draft) -> Text {
+  claim spells(result, draft)
+
   var text = "{draft.size}-{draft.fresh}"
-  for move in draft.moves { text.add("-{write_move(move)}") }
+  for at, move in draft.moves {
+    invariant spells(text, Draft { ..draft, moves: draft.moves[..at] })
+
+    proof parts_join(text, '-', write_move(move))
+    text.add("-{write_move(move)}")
+  }
+
   text
 }
 
 pub fn write_move(move: Move) -> Text {
+  claim read_move(result) == move and not result.has('-')
+
   match move {
     :ink(square) => square_name(square).lower_ascii()
     :fold(crease) if crease.direction == :vertical => "x{crease.line}"
@@ -29,12 +48,18 @@ pub fn write_move(move: Move) -> Text {
 pub fn read(text: Str) -> Draft? {
   claim never panics
   claim if result is some(draft) { draft.is_playable() }
+  claim every meant: Draft {
+    if spells(text, meant) and meant.is_playable() { result == meant }
+  }
 
   words = text.split('-').list()
   if words.size < 2 { return none }
   size = try PageSize.of(try words[0].to_int())
   var draft = Draft { size, fresh: try Freshness.of(try words[1].to_int()) }
-  for word in words[2..] {
+  for at, word in words[2..] {
+    invariant draft.moves.size == at
+      and every done, move in draft.moves { read_move(words[done + 2]) == move }
+
     move = try read_move(word)
     if not move.fits(size) { return none }
     draft.moves.push(move)
@@ -54,4 +79,9 @@ fn read_move(word: [u8]) -> Move? {
       row: try Position.of(Int(number) - 1),
     })
   }
+}
+
+// A page that's saved comes back with the same moves.
+pub proof fn reads_back(draft: Draft) {
+  claim if draft.is_playable() { read(write(draft)) == draft }
 }

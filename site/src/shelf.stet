@@ -42,6 +42,12 @@ fn reopened(puzzle: Puzzle, text: Str?) -> Draft {
 
 // Nothing is stored for a clean page, so it takes no dare's place.
 pub fn keep(place: Place, draft: Draft) {
+  // It writes only this page's key. Only a dare removes any other, and never a page of the book's.
+  claim before Storage.set(_, key, text) {
+    key == key_of(place.name())
+      or (place is :dare(_) and text is none and every folio: Folio { key != key_of(folio.name) })
+  }
+
   name = place.name()
   if draft.moves.is_empty() {
     save(name, none)
