@@ -27,7 +27,6 @@ pub fn write(draft: Draft) -> Text {
   for at, move in draft.moves {
     invariant spells(text, Draft { ..draft, moves: draft.moves[..at] })
 
-    proof parts_join(text, '-', write_move(move))
     text.add("-{write_move(move)}")
   }
 
