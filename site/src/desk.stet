@@ -102,6 +102,9 @@ task follow_address {
 
 fn open(take next: Place) {
   if next == @place { return }
+
+  // A tab that was frozen may not have heard what the others saved.
+  follow_shelf()
   if @verdict != :finished { @set_aside[@place.name()] = (@draft, @steps) }
   @place = next
   lay_out()

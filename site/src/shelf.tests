@@ -282,3 +282,12 @@ test "playing one page leaves another tab's finish, hint and steps alone" {
   expect finished.is_visible("Finished in 5 moves.")
   expect hinted.is_visible("Ink A4.") and hinted.is_enabled("Redo")
 }
+
+test "a page opens with its latest moves, even if the tab never heard of them" {
+  tab = open_tab("/?page=garden")
+  play(tab, "a1")
+  turn_to(tab, :wreath)
+  tab.store(:local, "before-the-ink-dries-kept/garden", `{"draft":"8-4-a1-a4"}`, is_heard: false)
+  tab.back()
+  expect tally(tab) == "2 5 14 4"
+}
