@@ -67,6 +67,9 @@ view Masthead() {
       <button class="ghost" aria-label="The book" on.click={run(:book)}>
         <Icon name={icons.book_open}/><span class="wide-only">"The book"</span>
       </button>
+      <button class="ghost" aria-label="Today’s page" on.click={desk.turn_to_today()}>
+        <Icon name={icons.sunrise}/><span class="wide-only">"Today’s page"</span>
+      </button>
       <a class="button ghost" aria-label="Blank page" href={Place.blank.address()}>
         <Icon name={icons.pen_tool}/><span class="wide-only">"Blank page"</span>
       </a>

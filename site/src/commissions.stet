@@ -29,3 +29,31 @@ pub fn puzzle_for(day: Day) -> Puzzle {
 }
 
 pub fn date_of(day: Day) -> Date { Date.from_day_number(day) }
+
+// No other kind of page has a name that begins like this.
+pub const name_prefix = "day-"
+
+pub fn name_of(day: Day) -> Text { "{name_prefix}{date_of(day)}" }
+
+// Returns none for a date that's malformed, doesn't exist or is before 2027.
+pub fn day_named(name: Str) -> Day? {
+  Day.of((try Date.parse(try name.strip_prefix(name_prefix))).day_number())
+}
+
+// The date in words, such as "9 January 2027".
+pub fn title_of(day: Day) -> Text {
+  date = date_of(day)
+  "{date.day} {time.month_names[date.month - 1]} {date.year}"
+}
+
+pub table Weekday | label: Str  | note: Str {
+  monday          | "Monday"    | "A small one to begin the week. The abbot knows how I spend my Sundays."
+  tuesday         | "Tuesday"   | "A tailpiece for the precentor, who wants it by Vespers. He shall have it by Terce."
+  wednesday       | "Wednesday" | "The book is done, and still the orders come. I blame my own good work."
+  thursday        | "Thursday"  | "This patron pays by the square. Nobody has told him about the folding."
+  friday          | "Friday"    | "Fish again, and another ornament. At least the ornament is fresh."
+  saturday        | "Saturday"  | "A large one, and the bathwater is getting cold. Not one move more than it needs."
+  sunday          | "Sunday"    | "Work is forbidden today, so I mean to do as little of it as I can."
+}
+
+pub fn weekday_of(day: Day) -> Weekday { Weekday.all[date_of(day).weekday() - 1] }

@@ -68,3 +68,16 @@ test "no pattern is one of the book's, or another commission's" {
     Folio.all.map(folio => folio.puzzle()) + List.filled_by(cycle, at => puzzle_for(first_day + at))
   expect Set.of(puzzles.map(shape)).size == 18 + 371
 }
+
+test "a day's name gives that day back" {
+  for day in first_day..first_day + 40_000 { expect day_named(name_of(day)) == day }
+  expect day_named("day-9999-12-31") == 2_932_896
+}
+
+test "a date has only one spelling" {
+  date = each("2027-02-29", "2026-12-31", "2027-1-9", "2027-+1-09", "2027-01-09 ", "20270109", "")
+  expect day_named("day-{date}") is none and day_named("2027-01-09") is none
+}
+
+expect title_of(first_day + 8) == "9 January 2027" and weekday_of(first_day + 8) == :saturday
+expect title_of(first_day + 424) == "29 February 2028" and weekday_of(first_day + 424) == :tuesday

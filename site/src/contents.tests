@@ -1,9 +1,7 @@
 import test_tabs { BrowserTab, TestColor, css, open_tab, wait }
-import ./player { play, tally }
+import ./player { play, tally, title }
 
 with test_tabs
-
-fn title(tab: BrowserTab) -> Text { tab.texts(css("main h2")).join("") }
 
 test "every page of the book can be finished in par" {
   set_time_limit(120s)

@@ -2,8 +2,10 @@
 import json { Json }
 import router
 import storage
+import time { DayNumber }
 import widgets/toasts
 import ./book { Folio }
+import ./commissions { Day }
 import ./draft { Draft }
 import ./grid { PageSize }
 import ./hints { Hint }
@@ -76,7 +78,18 @@ tested claim if @puzzle is not none
   @draft == first_draft()
 }
 
-fn asked_for() -> Place? { places.named(try router.query("page")) }
+// The device's local date.
+pub fn today() -> DayNumber {
+  time.date(Clock.now() + 1m * Window.utc_offset_minutes()).day_number()
+}
+
+fn asked_for() -> Place? {
+  match places.arrival(try router.query("page"), today()) {
+    :opens(asked) => asked
+    :early(day) => :commission(day)
+    :not_begun | :smudged => none
+  }
+}
 
 fn bookmark() -> Place { :folio(@progress.bookmark()) }
 
@@ -88,16 +101,29 @@ fn first_draft() -> Draft {
 task follow_address {
   restart on router.url
 
-  if asked_for() is some(asked) {
-    open(asked)
-    return
+  name = router.query("page") else return router.replace(bookmark().address())
+  match places.arrival(name, today()) {
+    :opens(asked) => open(asked)
+    :early(day) =>
+      divert(:commission(day), "That commission hasn’t arrived yet, so here’s today’s instead.")
+    :not_begun => divert(bookmark(), "{not_begun} Here’s a page from the book instead.")
+    :smudged => divert(bookmark(), "That link is smudged, so here’s a page from the book instead.")
   }
+}
 
-  if router.query("page") is not none {
-    toasts.show("That link is smudged, so here’s a page from the book instead.", kind: :warning)
+const not_begun = "Commissions begin on 1 January 2027."
+
+fn divert(instead: Place, reason: Str) {
+  toasts.show(reason, kind: :warning)
+  router.replace(instead.address())
+}
+
+pub fn turn_to_today() {
+  if Day.of(today()) is some(day) {
+    if @place != :commission(day) { router.push(Place.commission(day).address()) }
+  } else {
+    toasts.show(not_begun, kind: :warning)
   }
-
-  router.replace(bookmark().address())
 }
 
 fn open(take next: Place) {

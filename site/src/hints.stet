@@ -1,5 +1,6 @@
 // The scribe's advice, which leads to a finish in par from wherever the player has got to.
 import ./book
+import ./commissions
 import ./draft { Draft }
 import ./places { Place }
 import ./puzzle { Puzzle }
@@ -7,7 +8,7 @@ import ./sheet { Move }
 import ./solver
 
 // The page doesn't respond while it searches, and a dare can be of any length, so its hints get
-// only this many steps. The book's pages are short enough to search to the end.
+// only this many steps. The book's pages and the commissions are short enough to search to the end.
 const effort_for_a_dare = 1_000_000
 
 // The last two have the number of moves to keep. `go_back` says that par is lost, and `stumped`
@@ -57,9 +58,9 @@ pub fn for_draft(place: Place, draft: Draft) -> Hint? {
     puzzle.verdict(draft.sheet()) == :unfinished and draft.moves.size < puzzle.par()
   }
 
-  // Only the search, or a misspelling in the book, could panic.
+  // Only the search, or a misspelled solution, could panic.
   claim never panics except [
-    book.Folio.puzzle,
+    book.Folio.puzzle, commissions.puzzle_for,
     solver.shortest_finish, solver.Search.deepen, solver.Search.play_from, solver.Search.most_reach,
     solver.Search.growth, solver.Search.new_drop, solver.Search.fold_drops, solver.Search.cover,
     solver.Search.place, prelude.Slice.sum, "deep recursion",
@@ -67,7 +68,7 @@ pub fn for_draft(place: Place, draft: Draft) -> Hint? {
 
   puzzle = try place.puzzle()
   if puzzle.is_finished_by(draft) { return none }
-  effort = if place is :folio(_) { Int.max_value() } else { effort_for_a_dare }
+  effort = if place is :dare(_) { effort_for_a_dare } else { Int.max_value() }
   Route { kept, way, is_in_doubt } = best_route(puzzle, draft, effort)
   if kept == draft.moves.size { return :play(way.moves[kept]) }
   if is_in_doubt { :stumped(kept) } else { :go_back(kept) }

@@ -186,3 +186,23 @@ test "on a long dare, a hint never says that par is lost while it can still be m
     expect for_draft(:dare(puzzle), way.rewound(at)) is not some(:go_back(_))
   }
 }
+
+test "from clean paper, a commission's hints give the solution that its own tests check" {
+  place = Place.commission(commissions.first_day + each(0..371))
+  solution = place.puzzle()?.solution else panic("it's a puzzle")
+  for made, move in solution.moves {
+    expect for_draft(place, solution.rewound(made)) == Hint.play(move)
+  }
+}
+
+test "on a commission, a hint keeps the solution's mirror image, and finishes it in par" {
+  set_time_limit(120s)
+  day = commissions.first_day + each(0..31)
+  solution = commissions.puzzle_for(day).solution
+  way = Draft { ..solution, moves: solution.moves.map(move => flipped(move, solution.size)) }
+  for made in 0..way.moves.size {
+    expect for_draft(:commission(day), way.rewound(made)) is some(:play(_))
+  }
+
+  expect_hints_to_finish(:commission(day), way.rewound(1))
+}

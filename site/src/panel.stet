@@ -80,6 +80,11 @@ view Finished(puzzle: Puzzle, moves: Int) {
       <a class="button primary small" href={Place.folio(next).address()}>
         "Turn the page" <Icon name={icons.arrow_right}/>
       </a>
+    } else if desk.place is :folio(_) {
+      <div class="row">
+        <button class="primary small" on.click={desk.turn_to_today()}>"Today’s page"</button>
+        <a href={Place.blank.address()}>"Make one of your own"</a>
+      </div>
     } else {
       <a class="button primary small" href={Place.blank.address()}>"Make one of your own"</a>
     }

@@ -1,5 +1,7 @@
 // How the page tests make moves and read the board.
-import test_tabs { BrowserTab, TestColor, css }
+import clock { FakeClock }
+import test_tabs { BrowserTab, TestColor, css, open_blank_tab, wait }
+import time
 import ./book { Folio }
 import ./notation
 import ./wording
@@ -69,4 +71,30 @@ pub fn score_of(tab: BrowserTab, folio: Folio) -> Text {
   score = tab.texts(css("dialog small"))[Int(folio)]
   tab.click("Close")
   score
+}
+
+fn moment(text: Str) -> Moment { time.parse(text) else panic("the time is misspelled") }
+
+pub fn clock_at(text: Str) -> FakeClock { FakeClock { ms: moment(text).ms() } }
+
+pub fn wait_until(text: Str) { wait(moment(text) - Clock.now()) }
+
+// Each zone has a device of its own. It doesn't animate, so that days can go by quickly.
+pub fn device_in(zone: Str, address: Str = "/") -> BrowserTab {
+  tab = open_blank_tab(browser: zone)
+  tab.set_time_zone(zone)
+  tab.set_reduced_motion(true)
+  tab.visit(address)
+  tab
+}
+
+pub fn title(tab: BrowserTab) -> Text { tab.texts(css("main h2")).join("") }
+
+// Makes the moves that the hints give, until the page is finished or it has made `most`.
+pub fn follow_hints(tab: BrowserTab, most: Int = 10) {
+  for _ in 0..most {
+    if tab.is_disabled("Hint") { return }
+    tab.click("Hint")
+    tab.click(css(".hinted"))
+  }
 }

@@ -3,6 +3,7 @@
 import json { Json }
 import widgets/toasts
 import ./book { Folio }
+import ./commissions
 import ./draft { Draft }
 import ./kept { KeptDare }
 import ./notation
@@ -42,10 +43,14 @@ fn reopened(puzzle: Puzzle, text: Str?) -> Draft {
 
 // Nothing is stored for a clean page, so it takes no dare's place.
 pub fn keep(place: Place, draft: Draft) {
-  // It writes only this page's key. Only a dare removes any other, and never a page of the book's.
+  // It writes only this page's key. Only a dare removes any other, and never a page of the book's
+  // or a commission.
   claim before Storage.set(_, key, text) {
     key == key_of(place.name())
-      or (place is :dare(_) and text is none and every folio: Folio { key != key_of(folio.name) })
+      or (place is :dare(_)
+        and text is none
+        and not key.starts_with(key_of(commissions.name_prefix))
+        and every folio: Folio { key != key_of(folio.name) })
   }
 
   name = place.name()
@@ -63,6 +68,7 @@ fn keep_dare(name: Str, draft: Draft) {
   var others = List<KeptDare>()
   for other, text in texts {
     if other == name or Folio.from_name(other) is not none { continue }
+    if other.starts_with(commissions.name_prefix) { continue }
     others.push(KeptDare { name: other, turn: (json.try_decode<Entry>(text) else continue).turn })
   }
 

@@ -1,5 +1,5 @@
 import test_tabs { BrowserTab, css, open_tab, role, wait }
-import ./player { count_of, painted, play, score_of, state_of, tally, turn_to }
+import ./player { clock_at, count_of, painted, play, score_of, state_of, tally, turn_to }
 
 with test_tabs
 
@@ -188,6 +188,42 @@ test "an eleventh dare drops the oldest, and no page of the book" {
 
   tab.visit("/?page=wreath")
   expect tally(tab) == "1 5 11 4"
+}
+
+test "commissions take none of the dares' ten places, and are never dropped"
+    with Clock = clock_at("2027-01-31T12:00:00Z") {
+  set_time_limit(120s)
+  tab = open_tab("/")
+  days = List.filled_by(12, at => "/?page=day-2027-01-{(at + 1).zero_pad(2)}")
+  begin_dares(tab, "abcdefghij")
+  for day in days {
+    tab.visit(day)
+    play(tab, "b2")
+  }
+
+  expect stored_dares(tab) == "abcdefghij"
+  begin_dares(tab, "k")
+  for column in "abcdefghijk".chars {
+    tab.visit("/?page={dare("{column}")}")
+    expect tally(tab) == if column == 'a' { "0 2 2 4" } else { "1 2 1 4" }
+  }
+
+  for day in days {
+    tab.visit(day)
+    expect tab.texts(css(".track .made")) == ["Ink B2"]
+  }
+}
+
+test "damage to a commission's kept moves doesn't change which dare is dropped" {
+  tab = open_tab("/")
+  entry = each("?", `{"draft":"8-4-a1","turn":72057594037927936}`)
+  tab.store(:local, "before-the-ink-dries-kept/day-2027-01-01", entry)
+  keep_nine_dares(tab)
+  begin_dares(tab, "k")
+  expect tab.stored(:local, "before-the-ink-dries-kept/{dare("k")}")
+    == `{"draft":"12-4-k1","turn":11}`
+  begin_dares(tab, "a")
+  expect stored_dares(tab) == "acdefghijk"
 }
 
 test "dares are dropped by when their moves last changed, and only half-played ones count" {
