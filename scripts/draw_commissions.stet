@@ -1,6 +1,6 @@
 // Drew site/src/commissions.txt. It scribbles at random, and keeps the best-looking ornaments whose
 // par can't be beaten and whose hints are quick. The page doesn't use it. Built by `stet build`, it
-// prints the same list in about four minutes.
+// prints the same list in about ten minutes.
 import random
 import /site/src/book { Folio }
 import /site/src/draft { Draft }
@@ -9,6 +9,7 @@ import /site/src/notation
 import /site/src/puzzle { Puzzle }
 import /site/src/sheet { Freshness, Move, Sheet }
 import /site/src/solver
+import /slow/hardest_hints
 
 const weeks = 53
 const fresh_starts = 500
@@ -231,7 +232,7 @@ fn are_alike(a: Set<Square>, b: Set<Square>, size: PageSize) -> Bool {
   false
 }
 
-// Par can't be beaten, and the search after any first move is quick. Later ones are shorter.
+// Par can't be beaten, and no hint is slow. Most fail on the first move, so that's tried first.
 fn is_fair(puzzle: Puzzle) -> Bool {
   blank = puzzle.start().sheet()
   var effort = most_effort
@@ -239,9 +240,11 @@ fn is_fair(puzzle: Puzzle) -> Bool {
     return false
   }
 
-  puzzle.pattern.inked_squares().all(square => {
+  starts_quickly = puzzle.pattern.inked_squares().all(square => {
     var left = most_effort
     solver.shortest_finish(puzzle, blank.after(:ink(square)), puzzle.par() - 1, edit left)
       != :gave_up
   })
+
+  starts_quickly and hardest_hints.hardest(puzzle).steps <= hardest_hints.most_steps
 }

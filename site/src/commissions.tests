@@ -10,7 +10,7 @@ expect "{date_of(first_day)}" == "2027-01-01" and solutions.size == cycle
 
 test "a date's commission never changes" {
   expect codec.hex(sha256.sha256(solutions.join(" ")))
-    == "a1dc367881fb4c5429302542807158ce47ecbdba0205b7b1bd3ed7b93046226a"
+    == "57fa2a70e8fb5c39b31a0f7186ab2796e9631356856288e24ce8182924d39dcf"
   expect notation.write(puzzle_for(first_day + 8).solution) == "10-5-d6-y5-a8-b7-x2-x5-y4-y5"
 }
 
