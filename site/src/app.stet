@@ -5,9 +5,11 @@ import widgets/shortcuts
 import widgets/toasts
 import ./board { Board }
 import ./contents { Contents }
+import ./daybook
 import ./desk
 import ./hand
 import ./keys
+import ./ledger { Ledger }
 import ./panel { Panel }
 import ./places { Place }
 import ./progress { Progress }
@@ -19,6 +21,11 @@ const config = site.Config { base: "./" }
 
 // Only a move records a score, so opening a page never does.
 claim never uses Progress.record except [desk.play]
+claim never uses Ledger.record except [desk.play]
+
+// A day is judged by the device's date, and otherwise the ledger only takes in what was saved.
+claim before Ledger.record(today: today) { last desk.today returned today }
+claim never uses Ledger.take_in except [Ledger.record, daybook.with_saved]
 
 type Overlay = contents | rules
 

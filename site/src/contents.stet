@@ -8,6 +8,7 @@ import ./paint/scene { Scene }
 import ./picture { Picture }
 import ./places { Place }
 import ./progress { Progress }
+import ./wording
 
 pub view Contents(progress: Progress, on.close) {
   live finished = Folio.all.count(folio => progress.best(folio) is not none)
@@ -52,7 +53,6 @@ fn miniature(folio: Folio, progress: Progress) -> Scene {
 }
 
 fn score(folio: Folio, progress: Progress) -> Text {
-  par = folio.puzzle().par()
-  moves = progress.best(folio) else return "Par {par}"
-  if progress.is_gilded(folio) { "Gold, in {moves}" } else { "Best {moves}, par {par}" }
+  puzzle = folio.puzzle()
+  wording.best_score(puzzle, progress.best(folio) else return "Par {puzzle.par()}")
 }

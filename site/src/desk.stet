@@ -6,6 +6,7 @@ import time { DayNumber }
 import widgets/toasts
 import ./book { Folio }
 import ./commissions { Day }
+import ./daybook
 import ./draft { Draft }
 import ./grid { PageSize }
 import ./hints { Hint }
@@ -56,7 +57,7 @@ pub live sheet = @draft.sheet()
 pub live verdict = @puzzle?.verdict(@sheet) else Verdict.unfinished
 
 // The page tests check these after every event. The moves are on the puzzle's own paper, none comes
-// after a finish, and a finished page of the book has its score.
+// after a finish, and a finished page of the book or commission has its score.
 tested claim @draft.moves.all(move => move.fits(@draft.size))
 
 tested claim if @puzzle is some(chosen) {
@@ -66,6 +67,10 @@ tested claim if @puzzle is some(chosen) {
 
 tested claim if @verdict == :finished and @place is :folio(folio) {
   @progress.best(folio) is some(best) and best <= @draft.moves.size
+}
+
+tested claim if @verdict == :finished and @place is :commission(day) {
+  daybook.scores.best(day) is some(best) and best <= @draft.moves.size
 }
 
 // The blank page on the desk is the saved one, so saving the next move can't erase anything else.
@@ -159,6 +164,7 @@ pub fn play(move: Move) {
   settle()
   motion.show(before, move)
   if @verdict == :finished and @place is :folio(folio) { record(folio, @draft) }
+  if @verdict == :finished and @place is :commission(day) { daybook.record(day, @draft, today()) }
   sound.play(move, if @verdict == verdict_before { none } else { @verdict })
 }
 

@@ -43,7 +43,8 @@
   background: rgb(232 189 94 / 0.12);
 }
 
-.slip.finished strong {
+.slip.finished strong,
+.streak {
   color: var(--gold);
 }
 
@@ -120,6 +121,12 @@
 .track .late {
   background: #6d5a45;
   color: #f1e5cc;
+}
+
+.best {
+  margin: 0.75rem 0 0;
+  color: #c4ae88;
+  text-align: center;
 }
 
 @media (max-width: 600px), (orientation: portrait) {

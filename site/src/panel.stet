@@ -1,6 +1,7 @@
 // What stands beside the board: how the page is going, the count of moves, and the controls.
 import icons { Icon }
 import ./candle { Candle }
+import ./daybook
 import ./desk
 import ./places { Place }
 import ./puzzle { Puzzle }
@@ -15,6 +16,9 @@ pub view Panel() {
       <Controls/>
       <Tally puzzle={puzzle}/>
       <Track par={puzzle.par()}/>
+      if desk.place is :commission(day) and daybook.scores.score(day) is some(score) {
+        <p class="best">{wording.commission_score(day, score)}</p>
+      }
       // Each page has its own candle, so that opening one doesn't burn it down as a move would.
       <Candle key={desk.place.name()} moves={desk.draft.moves.size} par={puzzle.par()}/>
     } else {
@@ -73,6 +77,8 @@ view TakeBack(kept: Size) {
 }
 
 view Finished(puzzle: Puzzle, moves: Int) {
+  var finished_on = desk.today()
+
   <div class="slip finished">
     <p><strong>"Finished in {moves.with_noun("move", "moves")}."</strong></p>
     <p>{wording.praise(puzzle, moves)}</p>
@@ -85,6 +91,8 @@ view Finished(puzzle: Puzzle, moves: Int) {
         <button class="primary small" on.click={desk.turn_to_today()}>"Today’s page"</button>
         <a href={Place.blank.address()}>"Make one of your own"</a>
       </div>
+    } else if desk.place is :commission(day) and day == @finished_on {
+      <p class="streak">"Streak: {daybook.scores.streak(day).with_noun("day", "days")}"</p>
     } else {
       <a class="button primary small" href={Place.blank.address()}>"Make one of your own"</a>
     }

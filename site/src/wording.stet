@@ -1,6 +1,8 @@
 // The words and icons that stand for squares, moves and results.
 import icons
+import ./commissions { Day }
 import ./grid { Crease, Square }
+import ./ledger { Score }
 import ./notation { column_name }
 import ./puzzle { Puzzle }
 import ./sheet { Move, Sheet }
@@ -54,6 +56,15 @@ pub fn blot_warning(blots: [Square]) -> Text {
   }
 
   "Ink outside the pattern, {where_it_is}!"
+}
+
+pub fn best_score(puzzle: Puzzle, moves: Int) -> Text {
+  if puzzle.earns_gold(moves) { "Gold, in {moves}" } else { "Best {moves}, par {puzzle.par()}" }
+}
+
+pub fn commission_score(day: Day, score: Score) -> Text {
+  best = best_score(commissions.puzzle_for(day), score.fewest_moves)
+  if score.is_on_time { "{best}, on time" } else { best }
 }
 
 pub fn praise(puzzle: Puzzle, moves: Int) -> Text {
