@@ -90,6 +90,14 @@ main {
 
 main > hgroup {
   grid-area: heading;
+  position: relative;
+}
+
+/* It takes no room from the page or its warning. */
+.calendar-button {
+  position: absolute;
+  inset: -0.6rem 0 auto auto;
+  margin: 0;
 }
 
 .eyebrow {
@@ -137,6 +145,10 @@ main h2 {
     float: inline-end;
     color: #f1e5cc;
     letter-spacing: 0.04em;
+  }
+
+  .calendar-button {
+    top: 1.15rem;
   }
 
   main {

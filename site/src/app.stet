@@ -4,6 +4,7 @@ import site
 import widgets/shortcuts
 import widgets/toasts
 import ./board { Board }
+import ./calendar { Calendar }
 import ./contents { Contents }
 import ./daybook
 import ./desk
@@ -27,7 +28,7 @@ claim never uses Ledger.record except [desk.play]
 claim before Ledger.record(today: today) { last desk.today returned today }
 claim never uses Ledger.take_in except [Ledger.record, daybook.with_saved]
 
-type Overlay = contents | rules
+type Overlay = contents | calendar | rules
 
 var overlay: Overlay? = none
 
@@ -40,6 +41,18 @@ fn run(chosen: keys.Action) {
     :book => @overlay = :contents
     :rules => @overlay = :rules
   }
+}
+
+fn show_calendar() {
+  desk.catch_up()
+  @overlay = :calendar
+}
+
+// The calendar belongs to a commission, so it goes if Back leads to another page.
+task close_calendar {
+  restart on desk.place
+
+  if @overlay == :calendar { @overlay = none }
 }
 
 view Page() {
@@ -56,11 +69,14 @@ view Page() {
     <main>
       <Heading place={desk.place}/>
       <div class="stage"><Board/></div>
-      <Panel/>
+      <Panel on.calendar={show_calendar()}/>
     </main>
     <toasts.ToastList/>
     match @overlay {
       some(:contents) => <Contents progress={desk.progress} on.close={@overlay = none}/>
+      some(:calendar) => if desk.place is :commission(day) {
+        <Calendar on_desk={day} on.close={@overlay = none}/>
+      }
       some(:rules) => <Rules on.close={@overlay = none}/>
       none => {}
     }
@@ -106,6 +122,11 @@ view Heading(place: Place) {
       }
     </p>
     <h2>{place.title()}</h2>
+    if place is :commission(_) {
+      <button class="small calendar-button" aria-label="Calendar" on.click={show_calendar()}>
+        <Icon name={icons.calendar_days}/><span class="wide-only">"Calendar"</span>
+      </button>
+    }
     <p class="note">{place.note()}</p>
   </hgroup>
 }

@@ -3,7 +3,6 @@ import sha256
 import ./book { Folio }
 import ./draft { Draft }
 import ./grid { Square }
-import ./sheet { Move }
 import ./solver
 
 expect "{date_of(first_day)}" == "2027-01-01" and solutions.size == cycle

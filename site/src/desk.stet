@@ -123,19 +123,30 @@ fn divert(instead: Place, reason: Str) {
   router.replace(instead.address())
 }
 
+pub fn turn_to(day: Day) {
+  if @place != :commission(day) { router.push(Place.commission(day).address()) }
+}
+
 pub fn turn_to_today() {
-  if Day.of(today()) is some(day) {
-    if @place != :commission(day) { router.push(Place.commission(day).address()) }
-  } else {
-    toasts.show(not_begun, kind: :warning)
-  }
+  if Day.of(today()) is some(day) { turn_to(day) } else { toasts.show(not_begun, kind: :warning) }
+}
+
+// Whether a puzzle has moves, as this tab would show it.
+pub fn is_half_played(other: Place) -> Bool {
+  if other == @place { return @verdict != :finished and not @draft.moves.is_empty() }
+  if @set_aside.get(other.name()) is some((waiting, _)) { return not waiting.moves.is_empty() }
+  other.puzzle() is some(chosen) and not shelf.draft_for(other.name(), chosen).moves.is_empty()
+}
+
+// A tab that was frozen may not have heard what the others saved.
+pub fn catch_up() {
+  follow_shelf()
+  daybook.catch_up()
 }
 
 fn open(take next: Place) {
   if next == @place { return }
-
-  // A tab that was frozen may not have heard what the others saved.
-  follow_shelf()
+  catch_up()
   if @verdict != :finished { @set_aside[@place.name()] = (@draft, @steps) }
   @place = next
   lay_out()

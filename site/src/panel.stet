@@ -9,10 +9,10 @@ import ./sheet { Move }
 import ./wording
 import ./workshop
 
-pub view Panel() {
+pub view Panel(on.calendar) {
   <div class="panel">
     if desk.puzzle is some(puzzle) {
-      <Standing puzzle={puzzle}/>
+      <Standing puzzle={puzzle} on.calendar={on.calendar()}/>
       <Controls/>
       <Tally puzzle={puzzle}/>
       <Track par={puzzle.par()}/>
@@ -30,7 +30,7 @@ pub view Panel() {
   </div>
 }
 
-view Standing(puzzle: Puzzle) {
+view Standing(puzzle: Puzzle, on.calendar) {
   if desk.verdict == :blotted {
     <div class="slip blotted" role="alert">
       <p><strong>{wording.blot_warning(puzzle.blots(desk.sheet))}</strong></p>
@@ -45,7 +45,11 @@ view Standing(puzzle: Puzzle) {
     match desk.verdict {
       :unfinished => <Advice/>
       :blotted => {}
-      :finished => <Finished puzzle={puzzle} moves={desk.draft.moves.size}/>
+      :finished => <Finished
+        puzzle={puzzle}
+        moves={desk.draft.moves.size}
+        on.calendar={on.calendar()}
+      />
     }
   </div>
 }
@@ -76,7 +80,7 @@ view TakeBack(kept: Size) {
   </button>
 }
 
-view Finished(puzzle: Puzzle, moves: Int) {
+view Finished(puzzle: Puzzle, moves: Int, on.calendar) {
   var finished_on = desk.today()
 
   <div class="slip finished">
@@ -91,8 +95,13 @@ view Finished(puzzle: Puzzle, moves: Int) {
         <button class="primary small" on.click={desk.turn_to_today()}>"Today’s page"</button>
         <a href={Place.blank.address()}>"Make one of your own"</a>
       </div>
-    } else if desk.place is :commission(day) and day == @finished_on {
-      <p class="streak">"Streak: {daybook.scores.streak(day).with_noun("day", "days")}"</p>
+    } else if desk.place is :commission(day) {
+      <div class="row">
+        <button class="primary small" on.click={on.calendar()}>"Choose a day"</button>
+        if day == @finished_on {
+          <p class="streak">"Streak: {daybook.scores.streak(day).with_noun("day", "days")}"</p>
+        }
+      </div>
     } else {
       <a class="button primary small" href={Place.blank.address()}>"Make one of your own"</a>
     }

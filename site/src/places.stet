@@ -66,7 +66,10 @@ pub fn arrival(name: Str, today: DayNumber) -> Arrival {
   claim if result is :opens(:commission(day)) | :early(day) { day <= today }
 
   place = named(name) else return :smudged
-  if place is :commission(day) and day > today { return :early(Day.of(today) else return :not_begun) }
+  if place is :commission(day) and day > today {
+    return :early(Day.of(today) else return :not_begun)
+  }
+
   :opens(place)
 }
 

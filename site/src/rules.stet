@@ -32,6 +32,7 @@ pub view Rules(on.close) {
       <p>
         "On the page, the arrows choose a square, and Enter inks it. Shift and an arrow folds along that side of it."
       </p>
+      <p>"In a commission’s calendar, the arrows choose a day, and Enter opens it."</p>
       <shortcuts.Sheet commands={keys.commands}/>
     </details>
   </dialog.Dialog>
