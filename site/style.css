@@ -93,11 +93,12 @@ main > hgroup {
   position: relative;
 }
 
-/* It takes no room from the page or its warning. */
+/* On a small screen, this takes no room from the page or its warning. */
 .calendar-button {
   position: absolute;
-  inset: -0.6rem 0 auto auto;
+  inset: 0 0 auto auto;
   margin: 0;
+  padding-inline: 0.5rem;
 }
 
 .eyebrow {
@@ -125,6 +126,19 @@ main h2 {
   font-style: italic;
 }
 
+/* The header has no room for its labels here. */
+@media (max-width: 52rem) and (orientation: landscape) {
+  nav .wide-only {
+    display: none;
+  }
+}
+
+@media (min-height: 481px) and (orientation: landscape) {
+  hgroup:has(.calendar-button) .eyebrow {
+    line-height: 2.2rem;
+  }
+}
+
 @media (orientation: portrait) {
   .desk > header {
     min-height: 3rem;
@@ -137,7 +151,7 @@ main h2 {
   }
 
   .desk > header nav > * {
-    padding-inline: 0.55rem;
+    padding-inline: min(0.55rem, 2.2vw);
   }
 
   .eyebrow .count {
@@ -148,7 +162,13 @@ main h2 {
   }
 
   .calendar-button {
-    top: 1.15rem;
+    top: 1.42rem;
+    min-height: 2rem;
+    height: 2rem;
+  }
+
+  .calendar-button + .note {
+    margin-top: 0.35rem;
   }
 
   main {
@@ -196,6 +216,14 @@ main h2 {
 
   main h2 {
     font-size: 1.4rem;
+  }
+
+  hgroup:has(.calendar-button) h2 {
+    font-size: min(1.4rem, 3.4vw);
+  }
+
+  .calendar-button .wide-only {
+    display: none;
   }
 
   .note {

@@ -1,5 +1,5 @@
-import test_tabs { BrowserTab, css, open_tab, role }
-import ./player { play }
+import test_tabs { BoundingBox, BrowserTab, css, open_blank_tab, open_tab, role }
+import ./player { clock_at, play }
 
 with test_tabs
 
@@ -11,14 +11,15 @@ test "muting outlasts a reload" {
   expect tab.is_visible("Mute")
 }
 
+fn is_in_sight(box: BoundingBox, width: Int, height: Int) -> Bool {
+  box.x >= 0.0
+    and box.x + box.width <= F64(width)
+    and box.y >= 0.0
+    and box.y + box.height <= F64(height)
+}
+
 fn shows_page_and_warning(tab: BrowserTab, width: Int, height: Int) -> Bool {
-  [css(".board"), role(:alert)].all(part => {
-    box = tab.bounding_box(part)
-    box.x >= 0.0
-      and box.x + box.width <= F64(width)
-      and box.y >= 0.0
-      and box.y + box.height <= F64(height)
-  })
+  [css(".board"), role(:alert)].all(part => is_in_sight(tab.bounding_box(part), width, height))
 }
 
 test "on a phone or a tablet, the whole page and its warning are in sight together" {
@@ -48,9 +49,55 @@ test "on a screen of any shape, the whole page and its warning are in sight toge
   expect cut_off == []
 }
 
+// Whether everything that matches is in sight, with none on top of another.
+fn all_fit(tab: BrowserTab, selector: Str, width: Int, height: Int) -> Bool {
+  boxes = tab.bounding_boxes(css(selector)).filter(box => box.width > 0.0)
+  boxes.all(box => is_in_sight(box, width, height) and boxes.count(it => it.overlaps(box)) == 1)
+}
+
+// This is the longest date, in a month that spreads over six weeks.
+test "on a screen of any shape, the header, a commission and its calendar are in sight"
+    with Clock = clock_at("2030-10-01T12:00:00Z") {
+  set_time_limit(120s)
+  tab = open_blank_tab()
+  if each(true, false) { tab.add_touch_screen() }
+  tab.visit("/?page=day-2030-09-25")
+  play(tab, "a1-b1-a2-b2")
+  screens = [
+    (320, 454), (320, 621), (375, 553), (480, 481), (568, 280), (667, 320), (780, 370), (700, 481),
+    (834, 480), (768, 1024), (1366, 720),
+  ]
+  var cut_off = List<Text>()
+  for (width, height) in screens {
+    tab.resize(width, height)
+    if not shows_page_and_warning(tab, width, height)
+        or not all_fit(
+          tab,
+          "h1, nav > *, .count, .calendar-button, .note, .board, .slip",
+          width,
+          height,
+        ) {
+      cut_off.push("the page, at {width} by {height}")
+    }
+  }
+
+  tab.click("Calendar")
+  for (width, height) in screens {
+    tab.resize(width, height)
+    leaf = tab.bounding_box(css(".leaf"))
+    frame = tab.bounding_box(css(".calendar"))
+    if leaf.y + leaf.height > frame.y + frame.height
+        or not all_fit(tab, ".calendar :is(button, h2, dl, ul)", width, height) {
+      cut_off.push("the calendar, at {width} by {height}")
+    }
+  }
+
+  expect cut_off == []
+}
+
 test "nothing that's pressed at random breaks the page" {
   set_time_limit(120s)
-  tab = open_tab(each("/", "/?page=blank", "/?page=2-1-a1-x1"))
+  tab = open_tab(each("/", "/?page=blank", "/?page=2-1-a1-x1", "/?page=day-2027-02-01"))
   tab.set_frame_rate(4)
   tab.run_random_steps(60)
 }

@@ -15,15 +15,21 @@
   --week-height: min(3.2rem, (100dvh - 11.5rem) / 6);
 }
 
-header {
+.leaf header {
   grid-area: month;
   display: flex;
   align-items: center;
+  gap: 0;
+  margin: 0;
 }
 
-h2 {
+.leaf header button {
+  margin: 0;
+}
+
+.leaf h2 {
   flex: 1;
-  font-size: clamp(1rem, 5vmin, 1.5rem);
+  font-size: clamp(1.1rem, 6vmin, 1.5rem);
   text-align: center;
   white-space: nowrap;
 }
@@ -154,7 +160,7 @@ li {
   }
 
   .leaf {
-    grid-template: "days month close" auto "days runs runs" auto "days legend legend" 1fr / minmax(0, 1fr) 12rem auto;
+    grid-template: "days close" auto "days month" auto "days runs" auto "days legend" 1fr / minmax(0, 1fr) 14.5rem;
     --week-height: min(3.2rem, (100dvh - 3.5rem) / 6);
   }
 
