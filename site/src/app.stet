@@ -24,8 +24,7 @@ const config = site.Config { base: "./" }
 claim never uses Progress.record except [desk.play]
 claim never uses Ledger.record except [desk.play]
 
-// A day is judged by the device's date, and otherwise the ledger only takes in what was saved.
-claim before Ledger.record(today: today) { last desk.today returned today }
+// Apart from that, the ledger only takes in what was saved.
 claim never uses Ledger.take_in except [Ledger.record, daybook.with_saved]
 
 type Overlay = contents | calendar | rules

@@ -6,6 +6,7 @@ import ./puzzle { Puzzle }
 
 // This is 1 January 2027. Days are counted from the start of 1970, as `time` counts them.
 pub const first_day = 20_819
+pub const last_day = 2_932_896  // 31 December 9999
 pub type Day = DayNumber where it >= first_day
 
 // A solution for each day of 53 weeks, which then come round again. People's scores and kept moves

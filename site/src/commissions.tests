@@ -14,7 +14,7 @@ test "a date's commission never changes" {
 }
 
 test "each commission has its weekday's paper and par, and is symmetric and full enough" {
-  day = each(first_day + each(0..cycle), 2_932_896)
+  day = each(first_day + each(0..cycle), last_day)
   puzzle = puzzle_for(day)
   (size, par, squares) = (puzzle.pattern.size, puzzle.par(), puzzle.pattern.inked_squares())
   match date_of(day).weekday() {
@@ -70,7 +70,7 @@ test "no pattern is one of the book's, or another commission's" {
 
 test "a day's name gives that day back" {
   for day in first_day..first_day + 40_000 { expect day_named(name_of(day)) == day }
-  expect day_named("day-9999-12-31") == 2_932_896
+  expect day_named("day-9999-12-31") == last_day
 }
 
 test "a date has only one spelling" {

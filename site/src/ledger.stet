@@ -1,13 +1,13 @@
 // The player's score on each commission, and the runs of days that were on time.
 import json { Json }
 import time { DayNumber }
-import ./commissions { Day }
+import ./commissions { Day, first_day, last_day }
 import ./draft { Draft }
 
 pub data Score { fewest_moves: Int, is_on_time: Bool }
 pub Score is Json { is_saved = true }
 
-pub type Ledger { scores: Map<Int, Score> = Map() }
+pub type Ledger { scores: Map<Day, Score> = Map() }
   // No score is ever lost, or replaced by a worse one, and a day that was on time stays so.
   claim every method {
     every day: Day {
@@ -22,11 +22,13 @@ pub fn Ledger.new() -> Ledger {
   Ledger {}
 }
 
-pub fn Ledger.score(self, day: Int) -> Score? { @scores.get(day) }
+pub fn Ledger.score(self, day: Day) -> Score? { @scores.get(day) }
 
 pub fn Ledger.best(self, day: Day) -> Int? { @score(day)?.fewest_moves }
 
-pub fn Ledger.is_on_time(self, day: Int) -> Bool { @score(day)?.is_on_time else false }
+pub fn Ledger.is_on_time(self, day: Int) -> Bool {
+  @score(Day.of(day) else return false)?.is_on_time else false
+}
 
 pub fn Ledger.is_gilded(self, day: Day) -> Bool {
   claim result
@@ -71,13 +73,13 @@ pub fn Ledger.take_in(edit self, day: Day, found: Score) {
 
 // Whether this many days in a row were on time, up to and including the last.
 spec fn Ledger.has_run(self, last: Int, length: Int) -> Bool {
-  every day in last + 1 - length..=last { @is_on_time(day) }
+  every day in last + 1 - length..=last { first_day <= day <= last_day and @is_on_time(day) }
 }
 
 fn Ledger.run_up_to(self, last: Int) -> Int {
   claim result >= 0 and @has_run(last, result) and not @is_on_time(last - result)
 
-  var day = last
+  var day: Int = last
   while @is_on_time(day) {
     invariant day <= last and @has_run(last, last - day)
 
@@ -100,14 +102,35 @@ pub fn Ledger.streak(self, today: DayNumber) -> Int {
 }
 
 pub fn Ledger.longest_run(self) -> Int {
-  claim any last: Int { @has_run(last, result) }
-  claim every last: Int { not @has_run(last, result + 1) }
+  claim result == 0 or (result > 0 and any last: Day { @has_run(last, result) })
+  claim every last: Day { not @has_run(last, result + 1) }
 
   // Each run is counted only from its end, so that years of play don't make this slow.
   var longest = 0
   for day, _ in @scores {
+    invariant longest == 0 or (longest > 0 and any last: Day { @has_run(last, longest) })
+    invariant every last: Day {
+      _rest.has(last) or @is_on_time(last + 1) or not @has_run(last, longest + 1)
+    }
+
     if not @is_on_time(day + 1) { longest = max(longest, @run_up_to(day)) }
   }
 
+  prove every last: Day { not @has_run(last, longest + 1) } by {
+    every_run_ends(self, longest + 1, last)
+  }
+
   longest
+}
+
+// If no run of this length is followed by a missed day, then there's no run of this length.
+proof fn every_run_ends(ledger: Ledger, length: Int, last: Day) {
+  require length > 0
+  require every end: Day {
+    ledger.is_on_time(end + 1) or not ledger.has_run(end, length)
+  }
+
+  claim not ledger.has_run(last, length)
+
+  if last < last_day { every_run_ends(ledger, length, last + 1) }
 }

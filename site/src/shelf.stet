@@ -67,6 +67,11 @@ fn keep_dare(name: Str, draft: Draft) {
   texts = stored()
   var others = List<KeptDare>()
   for other, text in texts {
+    invariant every dare in others {
+      not key_of(dare.name).starts_with(key_of(commissions.name_prefix))
+        and Folio.from_name(dare.name) is none
+    }
+
     if other == name or Folio.from_name(other) is not none { continue }
     if other.starts_with(commissions.name_prefix) { continue }
     others.push(KeptDare { name: other, turn: (json.try_decode<Entry>(text) else continue).turn })

@@ -214,7 +214,8 @@ test "commissions take none of the dares' ten places, and are never dropped"
   }
 
   tab.click("Calendar")
-  expect tab.texts(css(".day[aria-description='Half-played']")).join(" ") == "1 2 3 4 5 6 7 8 9 10 11 12"
+  expect tab.texts(css(".day[aria-description='Half-played']")).join(" ")
+    == "1 2 3 4 5 6 7 8 9 10 11 12"
 }
 
 test "damage to a commission's kept moves doesn't change which dare is dropped" {
