@@ -80,11 +80,7 @@ fn Ledger.run_up_to(self, last: Int) -> Int {
   claim result >= 0 and @has_run(last, result) and not @is_on_time(last - result)
 
   var day: Int = last
-  while @is_on_time(day) {
-    invariant day <= last and @has_run(last, last - day)
-
-    day -= 1
-  }
+  while @is_on_time(day) { day -= 1 }
 
   last - day
 }
@@ -108,7 +104,6 @@ pub fn Ledger.longest_run(self) -> Int {
   // Each run is counted only from its end, so that years of play don't make this slow.
   var longest = 0
   for day, _ in @scores {
-    invariant longest == 0 or (longest > 0 and any last: Day { @has_run(last, longest) })
     invariant every last: Day {
       _rest.has(last) or @is_on_time(last + 1) or not @has_run(last, longest + 1)
     }
