@@ -11,7 +11,7 @@ import ./wording
 with test_tabs
 
 // The first dare has the pattern of Laurel Wreath.
-const pages: List<Text> = ["wreath", "garden", "6-4-c1-b2-a3-x3-y3", "2-1-a1-b2"]
+const pages: List<Text> = ["wreath", "garden", "6-4-c1-b2-a3-x3-y3", "2-1-a1-b2", "day-2027-03-01"]
 
 fn place_of(page: Int) -> Place {
   places.named(pages[page]) else panic("the page is misspelled")
@@ -87,7 +87,7 @@ fn Model.take_step(edit self, seat: Int, edit rng: random.Rng) {
 
 test "every tab shows each puzzle as its moves left it, and no other puzzle's play changes it" {
   set_time_limit(120s)
-  page = each(0, 3)
+  page = each(0, 3, 4)
   var rng = random.new(page), seat = 0
   var model = Model {
     seats: List.filled_by(2, _ => Seat { tab: open_tab("/?page={pages[page]}"), page }),
