@@ -20,9 +20,9 @@ import ./sound
 // With this, the release can be served from any folder.
 const config = site.Config { base: "./" }
 
-// Only a move records a score, so opening a page never does.
-claim never uses Progress.record except [desk.play]
-claim never uses Ledger.record except [desk.play]
+// Only making a move or striking one out records a score, so opening a page never does.
+claim never uses Progress.record except [desk.play, desk.strike_out]
+claim never uses Ledger.record except [desk.play, desk.strike_out]
 
 // Apart from that, the ledger only takes in what was saved.
 claim never uses Ledger.take_in except [Ledger.record, daybook.with_saved]

@@ -19,6 +19,7 @@ import ./sheet { Freshness, Move }
 import ./shelf
 import ./sound
 import ./steps { Steps }
+import ./strike
 
 live saved = storage.slot("before-the-ink-dries", Progress())
 pub live progress = @saved.value
@@ -174,9 +175,21 @@ pub fn play(move: Move) {
   @steps.change(edit @draft, Draft { ..@draft, moves: @draft.moves + [move] })
   settle()
   motion.show(before, move)
-  if @verdict == :finished and @place is :folio(folio) { record(folio, @draft) }
-  if @verdict == :finished and @place is :commission(day) { daybook.record(day, @draft, today()) }
+  score_if_finished()
   sound.play(move, if @verdict == verdict_before { none } else { @verdict })
+}
+
+// This is a single step. The other moves may finish the page, and then they earn their score.
+pub fn strike_out(at: Size) {
+  @steps.change(edit @draft, strike.without(@draft, at, @puzzle))
+  settle()
+  score_if_finished()
+}
+
+fn score_if_finished() {
+  if @verdict != :finished { return }
+  if @place is :folio(folio) { record(folio, @draft) }
+  if @place is :commission(day) { daybook.record(day, @draft, today()) }
 }
 
 fn record(folio: Folio, finished: Draft) { @saved.change(it => it.record(folio, finished)) }

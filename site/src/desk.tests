@@ -96,11 +96,11 @@ test "every tab shows the same blank page, and has lost nothing that was made on
     for shown in Seat.all {
       tab = tabs[Int(shown)]
       if model.away.has(shown) {
-        expect tab.texts(css(".track .made")) == ["Ink C2"] and tab.is_enabled("Undo")
+        expect tab.texts(css(".track .made")) == ["C2"] and tab.is_enabled("Undo")
         continue
       }
 
-      expect tab.texts(css(".track .made")) == model.page.moves.map(wording.move_label)
+      expect tab.texts(css(".track .made")) == model.page.moves.map(wording.move_name)
       expect tab.value("Paper") == "{model.page.size}"
       expect tab.is_enabled("Undo") == model.can_undo(shown)
     }

@@ -22,7 +22,7 @@ test "hovering over a tab shows the prints and the blots to come, and makes no m
   expect color_at(tab, 6, 2.5, 1.5).g < 80 and color_at(tab, 6, 4.5, 1.5).r > 200
   tab.hover(css("h1"))
   wait(50ms)
-  expect color_at(tab, 6, 2.5, 1.5).g > 200 and moves(tab) == ["Ink B2"]
+  expect color_at(tab, 6, 2.5, 1.5).g > 200 and moves(tab) == ["B2"]
 }
 
 test "dragging a square onto another folds the page, and inks nothing" {
@@ -30,7 +30,7 @@ test "dragging a square onto another folds the page, and inks nothing" {
   tab.drag("Ink B2", "Ink E2")
   tab.drag("Ink A6", "Ink A3")
   tab.click("Ink C1")
-  expect moves(tab) == ["Fold between columns C and D", "Fold between rows 4 and 5", "Ink C1"]
+  expect moves(tab) == ["C|D", "4|5", "C1"]
 }
 
 test "a drag is called off by going back, or by leaving the paper" {
@@ -55,7 +55,7 @@ test "a finger inks and folds, but not if the browser interrupts it" {
   tab.finger_down(css(".squares"), 1.5 * side, 1.5 * side)
   tab.finger_move(css(".squares"), 1.5 * side, 4.5 * side)
   tab.finger_up()
-  expect moves(tab) == ["Ink B2", "Fold between rows 3 and 4"]
+  expect moves(tab) == ["B2", "3|4"]
 }
 
 test "a drag is called off by Escape, or by a change to the page" {
@@ -82,7 +82,7 @@ test "a second finger doesn't end a drag by lifting, and a pinch makes no move" 
   tab.finger_move(css(".squares"), 1.5 * side, 4.5 * side)
   tab.finger_up()
   if is_pinch { tab.finger_up(finger: 2) }
-  expect moves(tab) == if is_pinch { [] } else { ["Fold between rows 3 and 4"] }
+  expect moves(tab) == if is_pinch { [] } else { ["3|4"] }
 }
 
 test "a fold isn't previewed once its tab has gone with the paper" {
@@ -116,7 +116,7 @@ test "a click inks and a drag folds, whatever came before and whichever key but 
       if is_drag { tab.drag("Ink B2", "Ink E2") } else { tab.click("Ink B2") }
       tab.key_up(key)
       if key != "ctrl" {
-        expected.push(if is_drag { "Fold between columns C and D" } else { "Ink B2" })
+        expected.push(if is_drag { "C|D" } else { "B2" })
       }
 
       expect moves(tab) == expected

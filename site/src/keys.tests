@@ -10,7 +10,7 @@ test "a page can be played with only the keyboard" {
     tab.press(key.utf8_lossy())
   }
 
-  expect tab.texts(css(".track .made")) == ["Ink A3", "Ink B2", "Ink C1"]
+  expect tab.texts(css(".track .made")) == ["A3", "B2", "C1"]
   expect tab.count(css(".spot[tabindex='0']")) == 1 and tab.is_focused(css(".spot[tabindex='0']"))
   for key in ["shift+right", "down", "down", "down", "shift+up"] { tab.press(key) }
   expect tab.is_visible("Finished in 5 moves.")

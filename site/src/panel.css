@@ -89,40 +89,6 @@
   line-height: 1.2;
 }
 
-.track {
-  display: flex;
-  flex-wrap: wrap;
-  justify-content: center;
-  gap: 0.3rem;
-  max-height: 9rem;
-  margin: 1rem 0 0;
-  padding: 0;
-  overflow: auto;
-  list-style: none;
-}
-
-.track li {
-  position: relative;
-  display: grid;
-  place-items: center;
-  width: 1.85rem;
-  height: 1.85rem;
-  margin: 0;
-  border: 1px dashed rgb(232 189 94 / 0.5);
-  border-radius: 50%;
-}
-
-.track .made {
-  border: none;
-  background: var(--gold);
-  color: #2a1a0c;
-}
-
-.track .late {
-  background: #6d5a45;
-  color: #f1e5cc;
-}
-
 .best {
   margin: 0.75rem 0 0;
   color: #c4ae88;

@@ -5,7 +5,7 @@ import ./daybook
 import ./desk
 import ./places { Place }
 import ./puzzle { Puzzle }
-import ./sheet { Move }
+import ./track { Track }
 import ./wording
 import ./workshop
 
@@ -45,7 +45,9 @@ view Standing(puzzle: Puzzle, on.calendar) {
     match desk.verdict {
       :unfinished => <Advice/>
       :blotted => {}
+      // Striking out a move can go from one finish straight to another, perhaps on a later day.
       :finished => <Finished
+        key={desk.draft.moves.size}
         puzzle={puzzle}
         moves={desk.draft.moves.size}
         on.calendar={on.calendar()}
@@ -134,19 +136,4 @@ view Tally(puzzle: Puzzle) {
     <div><dt>"To fill"</dt><dd>{puzzle.gaps(desk.sheet).size}</dd></div>
     <div><dt>"Dries in"</dt><dd>{desk.draft.fresh}</dd></div>
   </dl>
-}
-
-// A token for each move, and an empty place for each that's left before par.
-view Track(par: Int) {
-  <ol class="track" aria-label="Moves made">
-    for at, move in desk.draft.moves key at {
-      <li class="made" class.late={at >= par}><Token move={move}/></li>
-    }
-    for at in desk.draft.moves.size..par { <li aria-hidden="true"></li> }
-  </ol>
-}
-
-view Token(move: Move) {
-  <Icon name={wording.move_icon(move)}/>
-  <span class="sr-only">{wording.move_label(move)}</span>
 }

@@ -9,7 +9,7 @@ test "the tally and the track follow the moves" {
   expect tally(tab) == "0 5 12 4" and tab.count(css(".track li")) == 5
   play(tab, "c1-b2-y3")
   expect tally(tab) == "3 5 8 4" and tab.count(css(".track li")) == 5
-  expect tab.texts(css(".track .made")) == ["Ink C1", "Ink B2", "Fold between rows 3 and 4"]
+  expect tab.texts(css(".track .made")) == ["C1", "B2", "3|4"]
 }
 
 test "a page that's finished in par earns gold, and takes no more moves" {
@@ -93,7 +93,7 @@ test "a hint offers to take back just the moves that lost par" {
   tab.click("Hint")
   expect tab.has_text(role(:status), "no way to make par")
   tab.click("Take back 2 moves")
-  expect tab.texts(css(".track .made")) == ["Ink F4", "Ink E5"]
+  expect tab.texts(css(".track .made")) == ["F4", "E5"]
 }
 
 test "the candle burns down with each move, and goes out after par" {
@@ -115,7 +115,7 @@ test "a reload keeps a puzzle's moves, and leaves the blank page's moves alone" 
   tab.reload()
   expect tally(tab) == "2 5 14 4"
   tab.click("Blank page")
-  expect tab.texts(css(".track .made")) == ["Ink H8"]
+  expect tab.texts(css(".track .made")) == ["H8"]
 }
 
 test "a hint costs nothing" {

@@ -12,6 +12,11 @@ pub fn play(tab: BrowserTab, moves: Str) {
   for move in draft.moves { tab.click(wording.move_label(move)) }
 }
 
+// Presses a move's token. The first move is number 1.
+pub fn strike(tab: BrowserTab, number: Int) {
+  tab.click(css(".token[aria-label^='Strike out move {number},']"))
+}
+
 pub fn state_of(tab: BrowserTab, square: Str) -> Text {
   tab.attribute("Ink {square}", "aria-description") else ""
 }

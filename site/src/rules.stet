@@ -24,7 +24,10 @@ pub view Rules(on.close) {
         "A blue mark’s number is how many more moves it can print for, and a copy is just as wet as its source. Brown marks are dry, and never print."
       </Rule>
       <Rule icon={icons.triangle_alert} title="Stay inside the pattern.">
-        "No move removes ink, so a red blot spoils the page until you undo it."
+        "No move removes ink, so a red blot spoils the page until you take back its cause."
+      </Rule>
+      <Rule icon={icons.strikethrough} title="Strike out a move.">
+        "Each move leaves a token, such as C1. Press it, and the page is as if you’d made only the others. Undo brings it back."
       </Rule>
     </ul>
     <details>

@@ -210,7 +210,7 @@ test "commissions take none of the dares' ten places, and are never dropped"
 
   for day in days {
     tab.visit(day)
-    expect tab.texts(css(".track .made")) == ["Ink B2"]
+    expect tab.texts(css(".track .made")) == ["B2"]
   }
 
   tab.click("Calendar")

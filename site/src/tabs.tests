@@ -99,7 +99,7 @@ test "every tab shows each puzzle as its moves left it, and no other puzzle's pl
     for at, shown in model.seats {
       Timeline { drafts, now } = model.timeline(at)
       verdict = puzzle_of(shown.page).verdict(drafts[now].sheet())
-      expect shown.tab.texts(css(".track .made")) == drafts[now].moves.map(wording.move_label)
+      expect shown.tab.texts(css(".track .made")) == drafts[now].moves.map(wording.move_name)
       expect shown.tab.count(role(:alert)) == if verdict == :blotted { 1 } else { 0 }
       expect shown.tab.is_enabled("Undo") == (now > 0)
       expect shown.tab.is_enabled("Redo") == (now < drafts.size - 1)

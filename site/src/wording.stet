@@ -14,6 +14,16 @@ pub fn move_label(move: Move) -> Text {
   }
 }
 
+// What a move's token shows, such as "C1", "C|D" or "3|4".
+pub fn move_name(move: Move) -> Text {
+  match move {
+    :ink(square) => notation.square_name(square)
+    :fold(crease) if crease.direction == :vertical =>
+      "{column_name(crease.line - 1)}|{column_name(crease.line)}"
+    :fold(crease) => "{crease.line}|{crease.line + 1}"
+  }
+}
+
 pub fn move_icon(move: Move) -> icons.Drawing {
   match move {
     :ink(_) => icons.droplet

@@ -82,7 +82,7 @@ test "a move in a second tab doesn't erase what the first has drawn" {
   play(first, "a1-b2")
   play(second, "h8")
   first.reload()
-  expect first.texts(css(".track .made")) == ["Ink A1", "Ink B2", "Ink H8"]
+  expect first.texts(css(".track .made")) == ["A1", "B2", "H8"]
 }
 
 test "the blank page keeps its moves while the browser has no room to save them" {
@@ -92,7 +92,7 @@ test "the blank page keeps its moves while the browser has no room to save them"
   play(tab, "b2-c3")
   tab.click("Try it yourself")
   tab.back()
-  expect tab.texts(css(".track .made")) == ["Ink A1", "Ink B2", "Ink C3"]
+  expect tab.texts(css(".track .made")) == ["A1", "B2", "C3"]
 }
 
 test "Undo brings back a page whose paper was changed, after a look at the book" {
@@ -113,9 +113,9 @@ test "a tab that comes back to the blank page has lost its own steps, if another
   first.click("Try it yourself")
   play(second, "h8")
   first.back()
-  expect first.texts(css(".track .made")) == ["Ink A1", "Ink H8"]
+  expect first.texts(css(".track .made")) == ["A1", "H8"]
   first.click("Undo")
-  expect first.texts(css(".track .made")) == ["Ink A1"]
+  expect first.texts(css(".track .made")) == ["A1"]
 }
 
 test "after a reload, Undo takes back the blank page's last move, but not a Restart" {
