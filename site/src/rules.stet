@@ -35,6 +35,7 @@ pub view Rules(on.close) {
       <p>
         "On the page, the arrows choose a square, and Enter inks it. Shift and an arrow folds along that side of it."
       </p>
+      <p>"Among the tokens, left and right choose a move, and Enter strikes it out."</p>
       <p>"In a commission’s calendar, the arrows choose a day, and Enter opens it."</p>
       <shortcuts.Sheet commands={keys.commands}/>
     </details>

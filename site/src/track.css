@@ -47,6 +47,14 @@
   cursor: pointer;
 }
 
+/* The track would cut off a ring that lay outside the token. */
+.token:focus-visible {
+  outline: 3px solid #1f4fb5;
+  outline-offset: -3px;
+  background: #faf1da;
+  color: #2a1a0c;
+}
+
 @media (hover: hover) {
   .token:hover {
     background: #7c2f1c;

@@ -1,7 +1,31 @@
 // A token for each move, which strikes it out, and an empty place for each that's left before par.
+import widgets/list_keys
 import ./desk
+import ./keys
 import ./sheet { Move }
 import ./wording
+
+var last_focused: Size = 0
+
+// Tab stops at only this token, and the arrow keys reach the others.
+live cursor = min(@last_focused, desk.draft.moves.size - 1)
+
+fn id_of(at: Int) -> HtmlName { "token-{at}" }
+
+fn strike_out(at: Size) {
+  desk.strike_out(at)
+  left = desk.draft.moves.size
+  Window.focus(if left == 0 { keys.id_of(keys.cursor) } else { id_of(min(at, left - 1)) })
+}
+
+fn press_on(at: Size, event: KeyEvent) {
+  keys.guard_held_enter(event, is_on_token: true)
+  if event.alt or event.ctrl or event.meta { return }
+  step = list_keys.move_for(event.key, :row) else return
+  event.prevent_default()
+  next = list_keys.item_after(step, at, desk.draft.moves.size, :stop, _ => true) else return
+  Window.focus(id_of(next))
+}
 
 pub view Track(par: Int) {
   <ol class="track" aria-label="Moves made">
@@ -14,9 +38,13 @@ pub view Track(par: Int) {
 
 view Token(at: Size, move: Move) {
   <button
+    id={id_of(at)}
+    tabindex={if at == @cursor { 0 } else { -1 }}
     class="plain token"
     aria-label="Strike out move {at + 1}, {wording.move_label(move)}"
-    on.click={desk.strike_out(at)}
+    on.focus={@last_focused = at}
+    on.keydown={press_on(at, event)}
+    on.click={strike_out(at)}
   >
     {wording.move_name(move)}
   </button>

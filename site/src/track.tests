@@ -133,3 +133,60 @@ test "bettering yesterday's finish keeps it on time, and doesn't show today's st
   strike(tab, 1)
   expect tab.is_visible("Gold, in 6, on time") and tab.count(css(".streak")) == 0
 }
+
+test "by keys alone, the moves are struck out one by one, and then a square has the focus" {
+  tab = open_tab("/?page=wreath")
+  play(tab, "c1-b2-c1")
+  tab.focus("Hint")
+  tab.press("tab")
+  expect tab.is_focused("Strike out move 1, Ink C1")
+  tab.press("enter")
+  expect wet_for(tab, 3, ["B2"]) and wet_for(tab, 4, ["C1"])
+  expect tab.is_focused("Strike out move 1, Ink B2")
+  for _ in 0..2 { tab.press("enter") }
+  expect tally(tab) == "0 5 12 4" and tab.is_focused(css(".spot[tabindex='0']"))
+  for _ in 0..3 { tab.press("ctrl+z") }
+  expect tokens(tab) == "C1 B2 C1"
+}
+
+fn focused_token(tab: BrowserTab) -> Text {
+  expect tab.is_focused(css(".token[tabindex='0']"))
+  tab.texts(css(".token[tabindex='0']")).join(" ")
+}
+
+test "the track is one stop for Tab, and the arrows go along it" {
+  tab = open_tab("/?page=wreath")
+  play(tab, "c1-b2-a3-x3")
+  tab.focus("Hint")
+  var reached = List<Text>()
+  for key in ["tab", "left", "right", "end", "right", "home", "right", "down", "right"] {
+    tab.press(key)
+    reached.push(focused_token(tab))
+  }
+
+  expect reached.join(" ") == "C1 C1 B2 C|D C|D C1 B2 B2 A3"
+  tab.press("shift+tab")
+  expect tab.is_focused("Hint")
+  for key in ["tab", "space"] { tab.press(key) }
+  expect tokens(tab) == "C1 B2 C|D" and focused_token(tab) == "C|D"
+  tab.press("enter")
+  expect tokens(tab) == "C1 B2" and focused_token(tab) == "B2"
+
+  // There's still a stop when its token has gone.
+  tab.click("Restart")
+  play(tab, "a3")
+  expect tab.texts(css(".token[tabindex='0']")) == ["A3"]
+}
+
+test "the focus stays in the track when striking out finishes the page" {
+  tab = open_tab("/?page=wreath")
+  play(tab, "c1-b2-a3-x3-y1-y3")
+  tab.press_in("Strike out move 5, Fold between rows 1 and 2", "enter")
+  expect tab.is_visible("Finished in 5 moves.") and focused_token(tab) == "3|4"
+}
+
+test "How to play tells of striking out" {
+  tab = open_tab("/")
+  tab.click("How to play")
+  expect tab.has_text(role(:dialog), "Strike out a move.")
+}
