@@ -126,6 +126,13 @@ main h2 {
   font-style: italic;
 }
 
+/* The candle takes the room that this leaves, even where the board is short. */
+@media (min-height: 720px) and (orientation: landscape) {
+  main:has(.candle) {
+    min-height: min(100dvh - 4rem, 48rem);
+  }
+}
+
 /* The header has no room for its labels here. */
 @media (max-width: 52rem) and (orientation: landscape) {
   nav .wide-only {

@@ -1,5 +1,5 @@
-import test_tabs { BoundingBox, BrowserTab, css, open_blank_tab, open_tab, role }
-import ./player { clock_at, play }
+import test_tabs { BoundingBox, BrowserTab, css, open_blank_tab, open_tab, role, wait }
+import ./player { clock_at, follow_hints, play, wait_until }
 
 with test_tabs
 
@@ -93,6 +93,48 @@ test "on a screen of any shape, the header, a commission and its calendar are in
   }
 
   expect cut_off == []
+}
+
+// The second has the longest par and is finished late, and the third has the longest date.
+test "finishing a commission in par leaves the candle and the tokens in sight, with no scroll bar"
+    with Clock = clock_at("2027-01-09T00:00:00Z") {
+  set_time_limit(120s)
+  (today, date, par) = each(
+    ("2027-01-09", "2027-01-09", 8),
+    ("2027-01-11", "2027-01-10", 10),
+    ("2030-09-25", "2030-09-25", 8),
+  )
+  wait_until("{today}T12:00:00Z")
+  tab = open_blank_tab()
+  if each(false, true) { tab.add_touch_screen() }
+  tab.set_reduced_motion(true)
+  tab.visit("/?page=day-{date}")
+  follow_hints(tab)
+  expect tab.is_visible("Finished in {par} moves.") and tab.count(css(".token")) == par
+
+  // The second time round, the candle is new and the score still shows.
+  for _ in 0..2 {
+    for (width, height) in [(1366, 800), (1280, 720)] {
+      tab.resize(width, height)
+      wait(1s)
+      expect tab.bounding_box(css("html")).height == F64(height)
+      expect not tab.overflows_horizontally(css("html, .track, .token"))
+      expect tab.bounding_box(css(".track")).height
+        == tab.bounding_boxes(css(".track li"))[0].height
+      expect tab.is_visible(css(".flame")) and tab.is_visible(css(".best"))
+      expect all_fit(tab, ".board, .tally, .token, .best, .flame, .wax, .dish", width, height)
+    }
+
+    tab.reload()
+  }
+}
+
+test "wherever the candle shows, it has some wax to burn" {
+  tab = open_tab("/?page=wreath")
+  for (width, height) in [(800, 720), (1024, 768), (1280, 720), (1920, 1080)] {
+    tab.resize(width, height)
+    expect tab.bounding_box(css(".wax")).height > 40.0
+  }
 }
 
 test "nothing that's pressed at random breaks the page" {

@@ -1,13 +1,15 @@
-/* Its box keeps one height as it burns, so that the board beside it stays still. */
+/* Its box is whatever room the panel has left, and the wax is cut to fit. So it brings up no scroll
+   bar, and the board beside it stays still as it burns. The flame, stub and dish take 3.8rem. */
 .candle {
-  --wax: clamp(2.5rem, 100dvh - 41rem, 11rem);
+  --wax: min(100cqh - 3.8rem, 11rem);
+  container-type: size;
   display: none;
-  min-height: calc(var(--wax) + 3.8rem);
+  min-height: 3.8rem;
   flex: 1;
   flex-direction: column;
   align-items: center;
   justify-content: end;
-  margin-top: 1rem;
+  margin-top: 0.5rem;
 }
 
 /* Only a large screen has room for it. */
