@@ -1,11 +1,12 @@
 import random
 import test_tabs { BrowserTab, css, open_tab }
 import ./helpers { fold_x, ink }
+import ./player
 import ./wording
 
 with test_tabs
 
-type Step = make(Move) | undo | restart | paper(PageSize) | reload | leave
+type Step = make(Move) | strike_middle | undo | restart | paper(PageSize) | reload | leave
 type Seat = left | right
 
 // There's one blank page, however many tabs show it. Only the tab that changed it last has steps
@@ -41,6 +42,11 @@ fn Model.take_step(edit self, seat: Seat, tab: BrowserTab, step: Step) {
       tab.click(wording.move_label(move))
       @change(seat, Draft { ..@page, moves: @page.moves + [move] })
     }
+    :strike_middle => if not @page.moves.is_empty() {
+      at = @page.moves.size / 2
+      player.strike(tab, at + 1)
+      @change(seat, Draft { ..@page, moves: @page.moves[..at] + @page.moves[at + 1..] })
+    }
     :undo => if @can_undo(seat) {
       tab.click("Undo")
       if not @has_steps(seat) { @earlier = [@page.rewound(@page.moves.size - 1)] }
@@ -71,14 +77,15 @@ fn Model.take_step(edit self, seat: Seat, tab: BrowserTab, step: Step) {
 }
 
 fn drawn_step(edit rng: random.Rng) -> Step {
-  match rng.below(12) {
-    0..=2 => :make(ink(rng.below(4), rng.below(4)))
+  match rng.below(15) {
+    0..=2 | 12 => :make(ink(rng.below(4), rng.below(4)))
     3 => :make(fold_x(1 + rng.below(3)))
     4..=6 => :undo
     7 => :restart
     8 => :paper(if rng.below(2) == 0 { 4 } else { 6 })
     9 => :reload
-    else => :leave
+    10 | 11 => :leave
+    else => :strike_middle
   }
 }
 
@@ -87,7 +94,7 @@ test "every tab shows the same blank page, and has lost nothing that was made on
   set_time_limit(120s)
   var rng = random.new(each(1..=3)), model = Model {}, seat = Seat.left
   tabs = [open_tab("/?page=blank"), open_tab("/?page=blank")]
-  for _ in 0..50 {
+  for _ in 0..62 {
     if rng.below(4) == 0 {
       seat = if seat == :left { :right } else { :left }
     }

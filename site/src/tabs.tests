@@ -4,7 +4,7 @@ import test_tabs { BrowserTab, css, open_tab, role }
 import ./draft { Draft }
 import ./helpers { ink }
 import ./places { Place }
-import ./player { turn_to }
+import ./player { strike, turn_to }
 import ./puzzle { Puzzle }
 import ./wording
 
@@ -50,7 +50,7 @@ fn Model.take_step(edit self, seat: Int, edit rng: random.Rng) {
   Timeline { drafts, now } = @timeline(seat)
   (puzzle, draft) = (puzzle_of(page), drafts[now])
   is_finished = puzzle.is_finished_by(draft)
-  match rng.below(16) {
+  match rng.below(19) {
     0..=6 => if not is_finished {
       // Most moves are the solution's, so that some pages get finished.
       next = puzzle.solution.moves[draft.moves.size % puzzle.par()]
@@ -69,6 +69,16 @@ fn Model.take_step(edit self, seat: Int, edit rng: random.Rng) {
     12 => if not draft.moves.is_empty() {
       tab.click("Restart")
       @change(seat, draft.rewound(0))
+    }
+    13..=15 => if not draft.moves.is_empty() {
+      struck = rng.below(draft.moves.size)
+      strike(tab, struck + 1)
+      var replayed = puzzle.start()
+      for at, move in draft.moves {
+        if at != struck and not puzzle.is_finished_by(replayed) { replayed.moves.push(move) }
+      }
+
+      @change(seat, replayed)
     }
     else => {
       next = rng.below(pages.size)
@@ -93,7 +103,7 @@ test "every tab shows each puzzle as its moves left it, and no other puzzle's pl
     seats: List.filled_by(2, _ => Seat { tab: open_tab("/?page={pages[page]}"), page }),
   }
 
-  for _ in 0..70 {
+  for _ in 0..83 {
     if rng.below(4) == 0 { seat = 1 - seat }
     model.take_step(seat, edit rng)
     for at, shown in model.seats {
