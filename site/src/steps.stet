@@ -6,6 +6,7 @@ import ./sheet { Move }
 // `own` has the changes that this tab made. Once those are undone, Undo goes on to the moves that
 // the tab found on the page, and they wait for Redo in `taken_back`.
 pub type Steps { own: History<Draft>, taken_back: List<Move> = [] }
+  claim @own.max_steps > 0
 
 pub fn Steps.new() -> Steps { Steps { own: History<Draft>.new() } }
 
@@ -19,9 +20,21 @@ pub fn Steps.can_redo(self) -> Bool { @own.can_redo() or not @taken_back.is_empt
 
 // Puts `next` in the draft's place, as one step. If they're the same, there's no step.
 pub fn Steps.change(edit self, edit draft: Draft, take next: Draft) {
+  claim draft == next
+
+  // Whatever the tab did before, one Undo brings back the page as it was.
+  claim if next != old draft { @undone(draft) == old draft }
+
   if next == draft { return }
   @own.record(replace(edit draft, next))
   @taken_back.clear()
+}
+
+// The draft that one Undo would leave.
+spec fn Steps.undone(self, draft: Draft) -> Draft {
+  var steps = self, page = draft
+  _ = steps.undo(edit page)
+  page
 }
 
 // Returns false if there's nothing to undo.
