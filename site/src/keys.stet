@@ -29,22 +29,8 @@ pub fn note_focus(square: Square) { @last_focused = square }
 
 pub fn id_of(square: Square) -> HtmlName { "square-{notation.square_name(square)}" }
 
-var did_enter_strike = false
-
-// Striking out hands the focus on, so an Enter that's held would go on to strike out the other
-// moves, and then ink a square.
-pub fn guard_held_enter(event: KeyEvent, is_on_token: Bool = false) {
-  if event.key != "Enter" { return }
-  if not event.repeat {
-    @did_enter_strike = is_on_token
-  } else if @did_enter_strike {
-    event.prevent_default()
-  }
-}
-
 // An arrow moves to the next square. With Shift, it folds along the line between the two.
 pub fn press_on(square: Square, event: KeyEvent) {
-  guard_held_enter(event)
   if event.alt or event.ctrl or event.meta { return }
   (across, down) = match event.key {
     "ArrowLeft" => (-1, 0)

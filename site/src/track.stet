@@ -19,7 +19,6 @@ fn strike_out(at: Size) {
 }
 
 fn press_on(at: Size, event: KeyEvent) {
-  keys.guard_held_enter(event, is_on_token: true)
   if event.alt or event.ctrl or event.meta { return }
   step = list_keys.move_for(event.key, :row) else return
   event.prevent_default()

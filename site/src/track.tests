@@ -185,6 +185,18 @@ test "the focus stays in the track when striking out finishes the page" {
   expect tab.is_visible("Finished in 5 moves.") and focused_token(tab) == "3|4"
 }
 
+test "an Enter that's held strikes out one move, and inks nothing" {
+  tab = open_tab("/?page=wreath")
+  play(tab, "c1-b2")
+  tab.focus("Strike out move 1, Ink C1")
+  for left in ["B2", ""] {
+    tab.key_down("enter")
+    for _ in 0..2 { tab.key_repeat("enter") }
+    tab.key_up("enter")
+    expect tokens(tab) == left
+  }
+}
+
 test "How to play tells of striking out" {
   tab = open_tab("/")
   tab.click("How to play")
