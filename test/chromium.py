@@ -100,7 +100,8 @@ def move_button(move):
     return button(f"Fold between {lines} {move.replace('|', ' and ')}")
 
 
-UNDO = ".controls button:first-child"
+UNDO = ".controls button:nth-child(1)"
+RESTART = ".controls button:nth-child(3)"
 
 
 class Tab:

@@ -1,9 +1,10 @@
 #!/usr/bin/env python3
-"""A tap counts however soon it follows a swipe."""
+"""A tap counts however soon it follows a swipe, and the browser still zooms and scrolls."""
+import random
 import time
 
 import chromium
-from chromium import UNDO, expect, move_button
+from chromium import RESTART, UNDO, expect, move_button
 
 
 def tap_after_folding(open_page, target):
@@ -15,7 +16,7 @@ def tap_after_folding(open_page, target):
     return tab
 
 
-with chromium.start() as browser:
+def check_the_tap_after_a_fold(browser):
     for target, tokens, to_fill, wet in [
         (move_button("B2"), "C1 C|D B2", 9, {2: "C1 D1", 4: "B2"}),
         (UNDO, "C1", 11, {4: "C1"}),
@@ -26,5 +27,46 @@ with chromium.start() as browser:
             expect(f"a tap on {target} after a fold",
                    lambda: (tab.tokens(), tab.to_fill(), {left: tab.wet_for(left) for left in wet}),
                    (tokens, to_fill, wet))
+
+
+def check_drawn_swipes(browser):
+    """Some of these fold, some are too short to, and some are called off by leaving the paper."""
+    rng = random.Random(1)
+    with browser.device(390, 800, touch=True) as open_page:
+        tab = open_page("blank")
+        grid = tab.box(".squares")
+        for _ in range(24):
+            x, y = (grid[side] + rng.uniform(0.1, 0.9) * grid["width"] for side in "xy")
+            reach = rng.choice([22, 80, 250])
+            across, down = rng.choice([(1, 0), (-1, 0), (0, 1), (0, -1), (0.7, 0.7), (-0.7, -0.7)])
+            path = (x, y), (min(max(x + across * reach, 1), 389), y + down * reach)
+            seconds, pause = rng.choice([0.03, 0.1, 0.3]), rng.choice([0.02, 0.1, 0.3, 0.6])
+            square = f"{rng.choice('ABCDEFGH')}{rng.randint(1, 8)}"
+            point = tab.middle(move_button(square))
+            tab.swipe(path, seconds=seconds)
+            tab.tap(point, at=time.time() + pause)
+            expect(f"a tap {pause} s after a swipe of {seconds} s along {path}",
+                   lambda: [token for token in tab.texts(".token") if "|" not in token], [square])
+            tab.press(RESTART)
+            tab.settle()
+
+
+def check_zooming_and_scrolling(browser):
+    with browser.device(390, 800, touch=True) as open_page:
+        tab = tap_after_folding(open_page, move_button("B2"))
+        tab.swipe(((170, 350), (100, 350)), ((220, 350), (290, 350)), seconds=0.3)
+        expect("a pinch zooms", lambda: tab.run("visualViewport.scale") > 1.2, True)
+    with browser.device(320, 454, touch=True) as open_page:
+        tab = open_page("wreath")
+        x, y = tab.middle(".slip")
+        tab.swipe(((x, y), (x, y - 150)))
+        expect("a swipe onto the paper scrolls",
+               lambda: (tab.run("scrollY") > 100, tab.tokens()), (True, ""))
+
+
+with chromium.start() as browser:
+    check_the_tap_after_a_fold(browser)
+    check_drawn_swipes(browser)
+    check_zooming_and_scrolling(browser)
 
 chromium.finish()
