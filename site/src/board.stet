@@ -1,4 +1,5 @@
 // The page on the desk. A canvas shows it, and real buttons lie over its squares and its lines.
+import browser
 import icons { Icon }
 import ./desk
 import ./grid { Crease, Square }
@@ -29,6 +30,7 @@ pub view Board() {
       role="group"
       aria-label="Squares"
       style.--size={@size}
+      on.mount={element.on_touchmove(touch => keep_from_browser(touch), passive: false)}
       on.pointermove={hand.follow(event)}
       on.pointerup={hand.release(event)}
       on.pointercancel={hand.cancel()}
@@ -41,6 +43,12 @@ pub view Board() {
       }
     </div>
   </div>
+}
+
+// `touch-action` keeps a swipe from scrolling, but Chromium still starts a glide when the finger
+// lifts, and spends the next tap on stopping it. Two fingers are left to the browser, to zoom.
+fn keep_from_browser(touch: TouchEvent) {
+  if touch.touches.size == 1 and touch.cancelable { touch.prevent_default() }
 }
 
 view Spot(square: Square) {
