@@ -1,4 +1,4 @@
-import test_tabs { BrowserTab, css, open_blank_tab, open_tab, role }
+import test_tabs { BrowserTab, css, open_blank_tab, open_tab, role, wait }
 import ./player { clock_at, count_of, painted, play, score_of, state_of, strike, tally }
 
 with test_tabs
@@ -87,6 +87,41 @@ test "a tap strikes out a move of a dare" {
   tab.tap("Strike out move 2, Fold between rows 2 and 3")
   tab.reload()
   expect tokens(tab) == "A1" and tally(tab) == "1 3 3 2"
+}
+
+const first_token = ".track li:first-child .token"
+
+test "a double click or a double tap strikes out one move, as one step" {
+  is_touch = each(false, true)
+  tab = open_blank_tab()
+  if is_touch { tab.add_touch_screen() }
+  tab.visit("/?page=wreath")
+  play(tab, "c1-b2-a3-x3")
+  if is_touch {
+    tab.tap(css(first_token))
+    wait(150ms)
+    tab.tap(css(first_token))
+  } else {
+    tab.double_click(css(first_token))
+  }
+
+  expect tokens(tab) == "B2 A3 C|D" and tally(tab) == "3 5 8 4"
+  expect wet_for(tab, 2, ["B2", "E2"]) and wet_for(tab, 3, ["A3", "F3"])
+  tab.click("Undo")
+  expect tokens(tab) == "C1 B2 A3 C|D"
+}
+
+test "clicks that are a second apart each strike out a move" {
+  tab = open_tab("/?page=wreath")
+  play(tab, "c1-b2-a3-x3")
+  tab.click(css(first_token))
+  wait(1s)
+  tab.click(css(first_token))
+  expect tokens(tab) == "A3 C|D" and tally(tab) == "2 5 10 4"
+  for restored in ["B2 A3 C|D", "C1 B2 A3 C|D"] {
+    tab.click("Undo")
+    expect tokens(tab) == restored
+  }
 }
 
 test "moves that are left with a finish earn its score, and any after it go until Undo" {
