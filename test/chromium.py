@@ -182,6 +182,19 @@ class Tab:
         self.fingers("Start", [point], at)
         self.fingers("End", [], at + 0.03)
 
+    def double_press(self, point, gap=0.15):
+        """A double tap or a double click. It stays where it is, even if the page moves."""
+        began = time.time()
+        for count, at in [(1, began), (2, began + gap)]:
+            if self.touch:
+                self.tap(point, at)
+            else:
+                time.sleep(max(at - time.time(), 0))
+                for kind in ["mousePressed", "mouseReleased"]:
+                    self.call("Input.dispatchMouseEvent", type=kind, x=point[0], y=point[1],
+                              button="left", clickCount=count, timestamp=at)
+            self.settle()
+
     def swipe(self, *paths, seconds=0.1):
         """Moves a finger along each (from, to), and lifts them while they're still moving."""
         began, steps = time.time(), max(round(seconds / 0.016), 3)
@@ -209,6 +222,7 @@ def expect(what, read, expected, seconds=5):
     if found != expected:
         failures.append(what)
         print(f"{what}: expected {expected!r}, found {found!r}", flush=True)
+    return found == expected
 
 
 def finish():
