@@ -1,5 +1,5 @@
 import random
-import test_tabs { BrowserTab, css, open_tab }
+import test_tabs { BrowserTab, css, open_tab, wait }
 import ./helpers { fold_x, ink }
 import ./player
 import ./wording
@@ -45,6 +45,7 @@ fn Model.take_step(edit self, seat: Seat, tab: BrowserTab, step: Step) {
     :strike_middle => if not @page.moves.is_empty() {
       at = @page.moves.size / 2
       player.strike(tab, at + 1)
+      wait(1s)  // The next step mustn't be the second half of a double click.
       @change(seat, Draft { ..@page, moves: @page.moves[..at] + @page.moves[at + 1..] })
     }
     :undo => if @can_undo(seat) {

@@ -1,6 +1,6 @@
 // Two tabs play several puzzles at random, and are compared with a plain model of what's kept.
 import random
-import test_tabs { BrowserTab, css, open_tab, role }
+import test_tabs { BrowserTab, css, open_tab, role, wait }
 import ./draft { Draft }
 import ./helpers { ink }
 import ./places { Place }
@@ -73,6 +73,7 @@ fn Model.take_step(edit self, seat: Int, edit rng: random.Rng) {
     13..=15 => if not draft.moves.is_empty() {
       struck = rng.below(draft.moves.size)
       strike(tab, struck + 1)
+      wait(1s)  // The next step mustn't be the second half of a double click.
       var replayed = puzzle.start()
       for at, move in draft.moves {
         if at != struck and not puzzle.is_finished_by(replayed) { replayed.moves.push(move) }

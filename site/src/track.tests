@@ -37,6 +37,7 @@ test "a fold can be struck out, or be left with nothing to print, and the hint g
   expect not tab.has_text(role(:status), "The scribe") and tally(tab) == "3 5 8 4"
   expect wet_for(tab, 2, ["C1", "C6"]) and wet_for(tab, 3, ["B2", "B5"])
   tab.click("Undo")
+  wait(1s)
   strike(tab, 1)
   expect tokens(tab) == "C|D B2 3|4" and tally(tab) == "3 5 10 4"
   expect painted(tab, 6) == "..oo.. .w..o. o....o o....o .w..o. ..oo.."
@@ -122,6 +123,23 @@ test "clicks that are a second apart each strike out a move" {
     tab.click("Undo")
     expect tokens(tab) == restored
   }
+}
+
+test "for a moment after a click strikes out, only the tokens ignore the pointer" {
+  tab = open_tab("/?page=wreath")
+  play(tab, "c1-b2-a3")
+  strike(tab, 1)
+  play(tab, "d1-x3")
+  wait(600ms)
+  strike(tab, 4)
+  expect tokens(tab) == "B2 A3 D1 C|D"
+  for key in ["enter", "space"] { tab.press_in(css(first_token), key) }
+  expect tokens(tab) == "D1 C|D"
+
+  // Neither the keys nor the click that was ignored have made the pause any longer.
+  wait(200ms)
+  strike(tab, 1)
+  expect tokens(tab) == "C|D"
 }
 
 test "moves that are left with a finish earn its score, and any after it go until Undo" {
