@@ -6,6 +6,7 @@ import functools
 import http.server
 import json
 import os
+import select
 import shutil
 import subprocess
 import sys
@@ -36,6 +37,7 @@ class Browser:
         self.post(method, session, **params)
         while True:
             while b"\0" not in self.unread:
+                assert select.select([self.replies], [], [], 60)[0], f"{method} got no reply"
                 more = os.read(self.replies, 1 << 20)
                 assert more, "Chromium has stopped"
                 self.unread += more
