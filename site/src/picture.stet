@@ -1,4 +1,5 @@
-// A canvas that shows a scene, and is painted again only when the scene or its own size changes.
+// A canvas that shows a scene, and is painted again only when the scene or its own size changes, or
+// the browser has wiped it.
 import browser
 import ./paint/scene { Scene }
 
@@ -6,6 +7,7 @@ pub view Picture(shown: Scene) {
   var canvas: HTMLCanvasElement? = none
   var spare = document.create_element("canvas").as<HTMLCanvasElement>()
   var pixels = 1
+  var wipes = 0
 
   // The spare canvas is painted only twice in a fold, and not for every frame.
   var on_spare: Scene? = none
@@ -15,8 +17,14 @@ pub view Picture(shown: Scene) {
     @pixels = (F64(element.client_width) * window.device_pixel_ratio).to_int_clamped(1, 2000)
   }
 
+  // When the browser resets its graphics, it gives each canvas back blank.
+  fn note_wipe() {
+    @on_spare = none
+    @wipes += 1
+  }
+
   task repaint {
-    restart on shown, @pixels, @canvas is none
+    restart on shown, @pixels, @wipes, @canvas is none
 
     front = @canvas else return
     back = @spare else return
@@ -37,6 +45,8 @@ pub view Picture(shown: Scene) {
       @canvas = element
       fit(element)
       ResizeObserver(_ => fit(element)).observe(element)
+      element.on_contextrestored(_ => note_wipe())
+      @spare?.on_contextrestored(_ => note_wipe())
     }
   ></canvas>
 }
