@@ -1,5 +1,5 @@
 import test_tabs { BrowserTab, TestColor, css, open_tab, wait }
-import ./player { play, tally, title }
+import ./player { play, score_of, tally, title }
 
 with test_tabs
 
@@ -55,6 +55,21 @@ test "the scores that are already in people's browsers are still read" {
   expect title(tab) == "Stag Beetle"
   tab.click("The book")
   expect tab.texts(css("dialog small"))[..3] == ["Gold, in 5", "Best 7, par 5", "Par 5"]
+}
+
+test "a score from when they were all saved together is bettered, and never made worse" {
+  tab = open_tab("/?page=beetle")
+  tab.store(:local, "before-the-ink-dries", `{"fewest_moves":{"beetle":5,"garden":7}}`)
+  play(tab, "x3-c3-a1-b2-x3-y3")
+  expect tab.is_visible("Finished in 6 moves.")
+  for (page, moves) in [("wreath", "c1-b2-a3-x3-y3"), ("garden", "a1-a1-a4-x2-x4-y4")] {
+    tab.visit("/?page={page}")
+    play(tab, moves)
+  }
+
+  tab.reload()
+  expect score_of(tab, :beetle) == "Gold, in 5" and score_of(tab, :wreath) == "Gold, in 5"
+  expect score_of(tab, :garden) == "Best 6, par 5"
 }
 
 test "two tabs keep each other's scores" {
