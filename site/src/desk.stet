@@ -192,7 +192,12 @@ fn score_if_finished() {
   if @place is :commission(day) { daybook.record(day, @draft, today()) }
 }
 
-fn record(folio: Folio, finished: Draft) { @saved.change(it => it.record(folio, finished)) }
+fn record(folio: Folio, finished: Draft) {
+  // Whatever it saves is under this page's name, so it can't replace what another tab is saving.
+  claim before Storage.set(_, key, _) { key.ends_with("/{folio.name}") }
+
+  @saved.change(it => it.record(folio, finished))
+}
 
 // Takes back all but the first `count` moves. This is a single step, which can itself be undone.
 pub fn rewind(count: Size) {

@@ -1,10 +1,12 @@
 // Two tabs play several puzzles at random, and are compared with a plain model of what's kept.
 import random
 import test_tabs { BrowserTab, css, open_tab, role, wait }
+import ./book { Folio }
+import ./commissions { Day }
 import ./draft { Draft }
 import ./helpers { ink }
 import ./places { Place }
-import ./player { strike, turn_to }
+import ./player { score_of, strike, turn_to }
 import ./puzzle { Puzzle }
 import ./wording
 
@@ -17,7 +19,9 @@ fn place_of(page: Int) -> Place {
   places.named(pages[page]) else panic("the page is misspelled")
 }
 
-fn puzzle_of(page: Int) -> Puzzle { place_of(page).puzzle() else panic("it's a puzzle") }
+fn puzzle_at(place: Place) -> Puzzle { place.puzzle() else panic("it's a puzzle") }
+
+fn puzzle_of(page: Int) -> Puzzle { puzzle_at(place_of(page)) }
 
 // Every draft that Undo and Redo can reach, and the one that's showing.
 data Timeline { drafts: List<Draft>, now: Int }
@@ -114,6 +118,55 @@ test "every tab shows each puzzle as its moves left it, and no other puzzle's pl
       expect shown.tab.count(role(:alert)) == if verdict == :blotted { 1 } else { 0 }
       expect shown.tab.is_enabled("Undo") == (now > 0)
       expect shown.tab.is_enabled("Redo") == (now < drafts.size - 1)
+    }
+  }
+}
+
+// Every text that a browser has saved, by its key.
+fn saved_in(tab: BrowserTab) -> Map<Text, Text> {
+  Map.of(tab.stored_keys(:local), key => (key, tab.stored(:local, key) else panic("it's listed")))
+}
+
+// What a page that has a score says of it.
+fn shown_score(tab: BrowserTab, place: Place) -> Text {
+  if place is :folio(folio) { return score_of(tab, folio) }
+  tab.visit("/?page={place.name()}")
+  tab.texts(css(".best")).join("")
+}
+
+// Tabs that save at the same instant can't see each other's saves. So each page is finished in a
+// browser of its own, and all that they saved then lands in one, in each order.
+test "however many pages are finished at the same instant, each keeps its score" {
+  set_time_limit(120s)
+  var rng = random.new(each(1, 2))
+  var folios: List<Folio> = Folio.all[..10]
+  rng.shuffle(edit folios)
+  day = Day.of(commissions.first_day + rng.below(50)) else panic("it's in 2027")
+  finished: List<Place> = [
+    :folio(folios[0]),
+    :commission(day),
+    :folio(folios[1]),
+    :commission(day + 1),
+    :folio(folios[2]),
+  ]
+
+  saves = finished.map(place => {
+    tab = open_tab("/?page={place.name()}", browser: place.name())
+    for move in puzzle_at(place).solution.moves { tab.click(wording.move_label(move)) }
+
+    saved = saved_in(tab)
+    tab.close()
+    saved
+  })
+
+  for order, landing in [saves, saves.reversed()] {
+    tab = open_tab("/", browser: "order {order}")
+    for saved in landing {
+      for key, text in saved { tab.store(:local, key, text) }
+    }
+
+    for place in finished {
+      expect shown_score(tab, place) == "Gold, in {puzzle_at(place).par()}"
     }
   }
 }
