@@ -15,6 +15,7 @@ import ./panel { Panel }
 import ./places { Place }
 import ./progress { Progress }
 import ./rules { Rules }
+import ./scorebook
 import ./sound
 
 // With this, the release can be served from any folder.
@@ -24,7 +25,8 @@ const config = site.Config { base: "./" }
 claim never uses Progress.record except [desk.play, desk.strike_out]
 claim never uses Ledger.record except [desk.play, desk.strike_out]
 
-// Apart from that, the ledger only takes in what was saved.
+// Apart from that, the scores only take in what was saved.
+claim never uses Progress.take_in except [Progress.record, scorebook.with_saved]
 claim never uses Ledger.take_in except [Ledger.record, daybook.with_saved]
 
 type Overlay = contents | calendar | rules
@@ -72,7 +74,7 @@ view Page() {
     </main>
     <toasts.ToastList/>
     match @overlay {
-      some(:contents) => <Contents progress={desk.progress} on.close={@overlay = none}/>
+      some(:contents) => <Contents progress={scorebook.scores} on.close={@overlay = none}/>
       some(:calendar) => if desk.place is :commission(day) {
         <Calendar on_desk={day} on.close={@overlay = none}/>
       }

@@ -45,7 +45,7 @@ test "a page that's blotted or unfinished gets no score" {
   tab.click("The book")
   expect tab.is_visible("0 of 18 finished, 0 in gold")
   expect tab.texts(css("dialog small"))[0] == "Par 5"
-  expect tab.stored(:local, "before-the-ink-dries") is none
+  expect tab.stored_keys(:local) == ["before-the-ink-dries-kept/wreath"]
 }
 
 test "the scores that are already in people's browsers are still read" {

@@ -19,7 +19,7 @@ test "finishing today's commission shows the streak, and a late finish only earn
   expect tab.is_visible("Streak: 1 day")
   tab.reload()
   expect best(tab) == "Gold, in 6, on time" and tab.count(css(".track .made")) == 0
-  expect tab.stored(:local, "before-the-ink-dries") is none
+  expect not tab.stored_keys(:local).any(saved => saved.starts_with("before-the-ink-dries-best/"))
   tab.visit("/")
   expect player.title(tab) == "Laurel Wreath"
 }

@@ -4,7 +4,6 @@ import router
 import storage
 import time { DayNumber }
 import widgets/toasts
-import ./book { Folio }
 import ./commissions { Day }
 import ./daybook
 import ./draft { Draft }
@@ -13,16 +12,13 @@ import ./hints { Hint }
 import ./motion
 import ./notation
 import ./places { Place }
-import ./progress { Progress }
 import ./puzzle { Verdict }
+import ./scorebook
 import ./sheet { Freshness, Move }
 import ./shelf
 import ./sound
 import ./steps { Steps }
 import ./strike
-
-live saved = storage.slot("before-the-ink-dries", Progress())
-pub live progress = @saved.value
 
 // What was last on the blank page, in the notation for drafts.
 live sketch = storage.slot<Text>(
@@ -67,7 +63,7 @@ tested claim if @puzzle is some(chosen) {
 }
 
 tested claim if @verdict == :finished and @place is :folio(folio) {
-  @progress.best(folio) is some(best) and best <= @draft.moves.size
+  scorebook.scores.best(folio) is some(best) and best <= @draft.moves.size
 }
 
 tested claim if @verdict == :finished and @place is :commission(day) {
@@ -97,7 +93,7 @@ fn asked_for() -> Place? {
   }
 }
 
-fn bookmark() -> Place { :folio(@progress.bookmark()) }
+fn bookmark() -> Place { :folio(scorebook.scores.bookmark()) }
 
 fn first_draft() -> Draft {
   if @puzzle is some(chosen) { return shelf.draft_for(@place.name(), chosen) }
@@ -142,6 +138,7 @@ pub fn is_half_played(other: Place) -> Bool {
 // A tab that was frozen may not have heard what the others saved.
 pub fn catch_up() {
   follow_shelf()
+  scorebook.catch_up()
   daybook.catch_up()
 }
 
@@ -188,15 +185,8 @@ pub fn strike_out(at: Size) {
 
 fn score_if_finished() {
   if @verdict != :finished { return }
-  if @place is :folio(folio) { record(folio, @draft) }
+  if @place is :folio(folio) { scorebook.record(folio, @draft) }
   if @place is :commission(day) { daybook.record(day, @draft, today()) }
-}
-
-fn record(folio: Folio, finished: Draft) {
-  // Whatever it saves is under this page's name, so it can't replace what another tab is saving.
-  claim before Storage.set(_, key, _) { key.ends_with("/{folio.name}") }
-
-  @saved.change(it => it.record(folio, finished))
 }
 
 // Takes back all but the first `count` moves. This is a single step, which can itself be undone.

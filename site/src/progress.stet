@@ -34,7 +34,14 @@ pub fn Progress.record(edit self, folio: Folio, draft: Draft) {
   claim every other: Folio { other == folio or @best(other) == old @best(other) }
 
   if not folio.puzzle().is_finished_by(draft) { return }
-  moves = draft.moves.size
+  @take_in(folio, draft.moves.size)
+}
+
+// Keeps the better of what's known and what has been found, such as a score that another tab saved.
+pub fn Progress.take_in(edit self, folio: Folio, moves: Int) {
+  claim @best(folio) == min(moves, old @best(folio) else moves)
+  claim every other: Folio { other == folio or @best(other) == old @best(other) }
+
   @fewest_moves[folio.name] = min(moves, @best(folio) else moves)
 }
 
