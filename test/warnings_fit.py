@@ -1,13 +1,29 @@
 #!/usr/bin/env python3
 """The whole paper and its warning are in sight, in the default font and in a wide one."""
+import itertools
+
 import chromium
 from chromium import expect
 
 FONTS = [None, "DejaVu Serif"]
 
+# These lie on both sides of each change of layout. No phone is smaller.
+SCREENS = [(320, 454), (320, 553), (320, 620), (320, 621), (320, 660), (360, 621), (375, 700),
+           (414, 454), (414, 740), (454, 454), (480, 454), (480, 481), (568, 280), (568, 481),
+           (600, 620), (601, 280), (601, 481), (620, 621), (667, 320), (820, 820), (820, 1180),
+           (1366, 720)]
+
+# The longest note, title and date, the commission with the longest note, and the largest paper.
+PAGES = ["wreath", "carpet", "day-2030-09-25", "day-2030-09-24", "12-4-a1"]
+
 
 def open_in_font(open_page, font):
     tab = open_page("blank")
+    tab.call("Page.enable")
+    tab.call("Page.addScriptToEvaluateOnNewDocument", source="""{
+      const now = Date.now, ahead = Date.parse('2030-10-01') - now()
+      Date.now = () => now() + ahead
+    }""")
     if font:
         narrow = tab.box("h1")["width"]
         tab.call("Page.setFontFamilies", fontFamilies={"serif": font})
@@ -42,9 +58,24 @@ def check_phones(tab, font):
                lambda: cut_off(tab, [(320, 454), (320, 520), (375, 553), (568, 280)]), [], seconds=0)
 
 
+def check_every_warning(tab, font):
+    """The last squares have the longest names. A long count of moves can wrap the heading too."""
+    for page in PAGES:
+        tab.run("localStorage.clear()")
+        assert tab.visit(page).run("location.search") == f"?page={page}"
+        outside = tab.on_all(".spot[aria-description=blank]", "it.ariaLabel.slice(4)")
+        for moves in [outside[-2:], outside[-2:] * 50, outside]:
+            tab.play(" ".join(moves))
+            [warning] = tab.texts("main [role=alert] strong")
+            expect(f"{warning!r} on {page} in {font or 'the default font'}, touch {tab.touch}",
+                   lambda: cut_off(tab, SCREENS), [], seconds=0)
+
+
 with chromium.start() as browser:
-    for font in FONTS:
-        with browser.device(touch=True) as open_page:
-            check_phones(open_in_font(open_page, font), font)
+    for font, touch in itertools.product(FONTS, [True, False]):
+        with browser.device(touch=touch) as open_page:
+            tab = open_in_font(open_page, font)
+            check_phones(tab, font)
+            check_every_warning(tab, font)
 
 chromium.finish()
