@@ -212,9 +212,15 @@ main h2 {
   }
 }
 
-@media (max-height: 480px) and (orientation: landscape) {
+/* Here the column beside the page is short, or so narrow that its lines wrap many times. */
+@media (orientation: landscape) and ((max-height: 480px) or ((max-width: 720px) and (max-height: 560px))) {
   .desk > header {
     min-height: 3rem;
+  }
+
+  h1 {
+    font-size: 1.1rem;
+    line-height: 1;
   }
 
   main {

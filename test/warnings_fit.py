@@ -9,9 +9,9 @@ FONTS = [None, "DejaVu Serif"]
 
 # These lie on both sides of each change of layout. No phone is smaller.
 SCREENS = [(320, 454), (320, 553), (320, 620), (320, 621), (320, 660), (360, 621), (375, 700),
-           (414, 454), (414, 740), (454, 454), (480, 454), (480, 481), (568, 280), (568, 481),
-           (600, 620), (601, 280), (601, 481), (620, 621), (667, 320), (820, 820), (820, 1180),
-           (1366, 720)]
+           (414, 454), (414, 740), (454, 454), (480, 454), (480, 481), (482, 481), (568, 280),
+           (568, 481), (568, 561), (600, 620), (601, 280), (601, 481), (620, 621), (667, 320),
+           (721, 280), (721, 481), (820, 820), (820, 1180), (833, 280), (1366, 720)]
 
 # The longest note, title and date, the commission with the longest note, and the largest paper.
 PAGES = ["wreath", "carpet", "day-2030-09-25", "day-2030-09-24", "12-4-a1"]

@@ -31,8 +31,7 @@ test "on a phone or a tablet, the whole page and its warning are in sight togeth
   expect tab.is_visible("1 move, par 8") == (height > width)
 }
 
-// These sizes lie on both sides of each change of layout. The page has the book's longest note, and
-// two blots make the longest warning.
+// The page has the book's longest note. test/warnings_fit.py has longer warnings, and a wider font.
 test "on a screen of any shape, the whole page and its warning are in sight together" {
   set_time_limit(120s)
   tab = open_tab("/?page=wreath")

@@ -95,7 +95,7 @@
   text-align: center;
 }
 
-@media (max-width: 600px), (orientation: portrait) {
+@media (max-width: 720px), (orientation: portrait) {
   .slip {
     min-height: 6.5rem;
     padding-block: 0.3rem;
@@ -104,6 +104,18 @@
 
   .slip strong {
     font-size: 1rem;
+  }
+
+  /* A warning's first sentence can take two lines, and still has to fit a slip's usual height, which
+     is all the room that the page leaves for it. */
+  .slip.blotted {
+    gap: 0.1rem;
+    padding-block: 0.2rem;
+    line-height: 1.15;
+  }
+
+  .slip.blotted button {
+    margin-top: 0.1rem;
   }
 
   .tally {
