@@ -129,7 +129,8 @@ class Tab:
 
     def on_all(self, selector, value):
         """Works out `value` for each match, which it calls `it`."""
-        return self.run(f"[...document.querySelectorAll({json.dumps(selector)})].map(it => {value})")
+        matches = f"document.querySelectorAll({json.dumps(selector)})"
+        return self.run(f"[...{matches}].map(it => {value})")
 
     def settle(self):
         self.run("new Promise(done => requestAnimationFrame(() => requestAnimationFrame(done)))")
@@ -172,12 +173,12 @@ class Tab:
             self.press(move_button(move))
         self.settle()
 
-    def fingers(self, kind, points, at=None):
+    def fingers(self, kind, points, at, waits=True):
         """Each event is dated, so that a busy machine doesn't slow the gesture down."""
-        at = at or time.time()
         time.sleep(max(at - time.time(), 0))
-        self.call("Input.dispatchTouchEvent", type=f"touch{kind}", timestamp=at,
-                  touchPoints=[{"id": n, "x": x, "y": y} for n, (x, y) in enumerate(points)])
+        send = self.browser.call if waits else self.browser.post
+        send("Input.dispatchTouchEvent", self.session, type=f"touch{kind}", timestamp=at,
+             touchPoints=[{"id": n, "x": x, "y": y} for n, (x, y) in enumerate(points)])
 
     def tap(self, point, at=None):
         at = at or time.time()
@@ -197,15 +198,16 @@ class Tab:
                               button="left", clickCount=count, timestamp=at)
             self.settle()
 
-    def swipe(self, *paths, seconds=0.1):
-        """Moves a finger along each (from, to), and lifts them while they're still moving."""
+    def swipe(self, *paths, seconds=0.1, waits=True):
+        """Moves a finger along each (from, to), and lifts them while they're still moving. Unless
+        it `waits`, it goes on whether or not the page keeps up."""
         began, steps = time.time(), max(round(seconds / 0.016), 3)
-        self.fingers("Start", [origin for origin, _ in paths], began)
+        self.fingers("Start", [origin for origin, _ in paths], began, waits)
         for step in range(1, steps + 1):
             share = step / steps
             points = [(x + (to_x - x) * share, y + (to_y - y) * share)
                       for (x, y), (to_x, to_y) in paths]
-            self.fingers("Move", points, began + seconds * share)
+            self.fingers("Move", points, began + seconds * share, waits)
         self.fingers("End", [], began + seconds)
 
 

@@ -1,5 +1,6 @@
 #!/usr/bin/env python3
 """A tap counts however soon it follows a swipe, and the browser still zooms and scrolls."""
+import itertools
 import random
 import time
 
@@ -51,6 +52,22 @@ def check_drawn_swipes(browser):
             tab.settle()
 
 
+def check_pinches(browser):
+    """A busy page hears that the browser has taken over only after the fingers have lifted."""
+    for busy_ms, (across, down) in itertools.product([0, 400], [(1, 0), (0, 1), (-1, 1)]):
+        with browser.device(390, 800, touch=True) as open_page:
+            tab = open_page("blank")
+            x, y = tab.middle(".squares")
+            paths = [[(x + side * reach * across, y + side * reach * down) for reach in (25, 110)]
+                     for side in (-1, 1)]
+            tab.run(f"setTimeout(() => {{ for (const end = Date.now() + {busy_ms}; "
+                    "Date.now() < end;); })")
+            tab.swipe(*paths, waits=False)
+            tab.settle()
+            expect(f"a pinch along {across, down} on a page that's busy for {busy_ms} ms",
+                   lambda: (tab.run("visualViewport.scale") > 1.1, tab.tokens()), (True, ""), 2)
+
+
 def check_zooming_and_scrolling(browser):
     with browser.device(390, 800, touch=True) as open_page:
         tab = tap_after_folding(open_page, move_button("B2"))
@@ -67,6 +84,7 @@ def check_zooming_and_scrolling(browser):
 with chromium.start() as browser:
     check_the_tap_after_a_fold(browser)
     check_drawn_swipes(browser)
+    check_pinches(browser)
     check_zooming_and_scrolling(browser)
 
 chromium.finish()
