@@ -30,7 +30,7 @@ pub view Board() {
       role="group"
       aria-label="Squares"
       style.--size={@size}
-      on.mount={element.on_touchmove(touch => keep_from_browser(touch), passive: false)}
+      on.mount={element.on_touchmove(touch => follow_fingers(touch), passive: false)}
       on.pointermove={hand.follow(event)}
       on.pointerup={hand.release(event)}
       on.pointercancel={hand.cancel()}
@@ -45,10 +45,13 @@ pub view Board() {
   </div>
 }
 
-// `touch-action` keeps a swipe from scrolling, but Chromium still starts a glide when the finger
-// lifts, and spends the next tap on stopping it. Two fingers are left to the browser, to zoom.
-fn keep_from_browser(touch: TouchEvent) {
-  if touch.touches.size == 1 and touch.cancelable { touch.prevent_default() }
+fn follow_fingers(touch: TouchEvent) {
+  // A pinch is the browser's. A busy page would only be told so after the fingers had lifted.
+  if touch.touches.size > 1 { return hand.cancel() }
+
+  // `touch-action` keeps a swipe from scrolling, but Chromium would still start a glide when the
+  // finger lifts, and spend the next tap on stopping it.
+  if touch.cancelable { touch.prevent_default() }
 }
 
 view Spot(square: Square) {
