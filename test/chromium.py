@@ -169,8 +169,8 @@ class Tab:
         assert len(self.on_all(selector, "it.click()")) == 1, f"{selector} isn't one button"
 
     def play(self, moves):
-        for move in moves.split():
-            self.press(move_button(move))
+        buttons = json.dumps([move_button(move) for move in moves.split()])
+        self.run(f"for (const it of {buttons}) document.querySelector(it).click()")
         self.settle()
 
     def fingers(self, kind, points, at, waits=True):

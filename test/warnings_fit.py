@@ -19,6 +19,10 @@ PAGES = ["wreath", "carpet", "day-2030-09-25", "day-2030-09-24", "12-4-a1"]
 
 def open_in_font(open_page, font):
     tab = open_page("blank")
+    tab.call("Emulation.setEmulatedMedia",
+             features=[{"name": "prefers-reduced-motion", "value": "reduce"}])
+
+    # Some of the pages are commissions of 2030.
     tab.call("Page.enable")
     tab.call("Page.addScriptToEvaluateOnNewDocument", source="""{
       const now = Date.now, ahead = Date.parse('2030-10-01') - now()
@@ -54,8 +58,9 @@ def check_phones(tab, font):
         tab.visit(page).play(moves)
         expect("the warning", lambda: tab.texts("main [role=alert] strong"),
                [f"Ink outside the pattern, at {squares}!"])
+        phones = [(320, 454), (320, 520), (375, 553), (568, 280)]
         expect(f"{page} in {font or 'the default font'}",
-               lambda: cut_off(tab, [(320, 454), (320, 520), (375, 553), (568, 280)]), [], seconds=0)
+               lambda: cut_off(tab, phones), [], seconds=0)
 
 
 def check_every_warning(tab, font):

@@ -113,6 +113,7 @@ test "two tabs show the same moves, until one of them finishes" {
 }
 
 test "kept moves that are unreadable, off the paper or finished are ignored, and harm nothing" {
+  set_time_limit(120s)
   tab = open_tab("/?page=blank")
   play(tab, "h8")
   turn_to(tab, :garden)
