@@ -1,5 +1,8 @@
 # Reviews
 
+Five of these findings have since been fixed: the double click, the lost tap, the vanished page, the
+clipped warning and the lost score. The rest are among README.md's rules and limits.
+
 ## 9 January 2027, after striking out was added
 
 **No bug was found.** The built site was tried in Chromium, with its mouse, touch and key events.

@@ -106,8 +106,8 @@
     font-size: 1rem;
   }
 
-  /* A warning's first sentence can take two lines, and still has to fit a slip's usual height, which
-     is all the room that the page leaves for it. */
+  /* A warning's first sentence can take two lines, and still has to fit a slip's usual height,
+     which is all the room that the page leaves for it. */
   .slip.blotted {
     gap: 0.1rem;
     padding-block: 0.2rem;
